@@ -1,0 +1,28 @@
+# Notes
+
+## Open questions for the owner
+1. **What are the association's numbers?** SPEC.md gives none. The defaults follow the usual rule
+   for seafarers: 10 hours of rest in 24, in at most 2 pieces, one of them 6 hours long. A gap has
+   to last an hour to be rest. Each is an option.
+2. **Did the old check count the journey home?** Taken as no: its duty ends when the pilot leaves
+   the ship. The new check gives the same period builder jobs that end when the pilot gets home.
+3. **Does the edge of a window break a rest?** If it did, a pilot who sleeps the same 10 hours every
+   night would fail, since some window sees 5 hours at each end. So every window needs the total,
+   but one that ends during a rest isn't judged on its longest rest or its pieces.
+4. **Is an extra break a piece too many?** Taken as no, or a pilot could mend a breach by working
+   through the break. The longest pieces, as many as are allowed, have to hold the required rest.
+5. **What came before a roster's first job, and after its last?** Taken as rest. So a file should
+   begin a day before the time that matters.
+
+## Rules that must always hold
+1. A roster passes only if every rolling day, starting at any minute, keeps the rules, and it fails
+   only if one doesn't.
+2. Shifting a whole roster by the same number of minutes never changes the new verdict.
+3. Gaps shorter than the association's minimum never count as rest. Nor does time on a job or on
+   the journey home.
+4. Every reported breach names a window whose duty minutes can be added up from the records.
+5. More work never turns a failing roster into a passing one, and the new check never passes a
+   roster that the old one fails.
+6. Every roster that the two checks judge differently is listed.
+
+## Other rules
