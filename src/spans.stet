@@ -1,0 +1,9 @@
+// Stretches of time, in whole minutes.
+
+pub const minutes_per_day = 1440
+
+// Minutes since 1970 began in UTC. The range has room to spare around every four-digit year.
+pub type Minute = Int where -5_000_000_000 <= it <= 5_000_000_000
+
+// The minutes from `start` up to `end`, which isn't one of them.
+pub data Span { start: Minute, end: Minute } where start < end
