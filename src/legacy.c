@@ -28,3 +28,13 @@ static SpanList legacy_build_periods(SpanList jobs) {
   free(spans);
   return periods;
 }
+
+static ShortDayOrNone legacy_find_short_day(SpanList jobs, int64_t utc_offset, int64_t min_rest) {
+  struct rest_span *spans = copy_spans(jobs);
+  size_t period_count = rest_build_periods(spans, jobs.size);
+
+  struct rest_day day = {0};
+  bool is_found = rest_find_short_day(spans, period_count, utc_offset, min_rest, &day);
+  free(spans);
+  return (ShortDayOrNone){.is_some = is_found, .value = {.midnight = day.midnight, .rest = day.rest}};
+}

@@ -25,3 +25,35 @@ test "the periods hold just the minutes of the jobs" (drawn: List<(i8, Small)>) 
 
   for at in 1..periods.size { expect periods[at - 1].end < periods[at].start }
 }
+
+test "a calendar day needs the minimum and no more" {
+  expect Legacy.find_short_day([minutes(0, 840)], 0, 600) is none
+  expect Legacy.find_short_day([minutes(0, 841)], 0, 600) == ShortDay { midnight: 0, rest: 599 }
+  expect Legacy.find_short_day([], 0, 1440) is none
+}
+
+test "the daily check misses 28 hours of duty if midnight falls in the middle" {
+  jobs = [minutes(600, 2280)]
+  expect Legacy.find_short_day(jobs, 0, 600) is none
+  expect Legacy.find_short_day(jobs, 60, 600) == ShortDay { midnight: 1380, rest: 540 }
+}
+
+test "the daily check agrees with counting each day's minutes" (
+  drawn: List<(i8, Small)>,
+  utc_offset: UtcOffset,
+  min_rest: DayMinutes,
+) {
+  jobs = drawn.map(((start, length)) => minutes(Int(start) * 30, Int(start) * 30 + length * 50))
+  days = List.filled_by(10, day => {
+    midnight = (day - 5) * 1440 - utc_offset
+    var rest = 0
+    for minute in midnight..midnight + 1440 {
+      if not jobs.any(job => job.start <= minute < job.end) { rest += 1 }
+    }
+
+    ShortDay { midnight, rest }
+  })
+
+  expect Legacy.find_short_day(jobs, utc_offset, min_rest)
+    == days.first_where(day => day.rest < min_rest)
+}

@@ -5,5 +5,11 @@ pub const minutes_per_day = 1440
 // Minutes since 1970 began in UTC. The range has room to spare around every four-digit year.
 pub type Minute = Int where -5_000_000_000 <= it <= 5_000_000_000
 
+// A length of time that fits in a day.
+pub type DayMinutes = Int where 0 <= it <= minutes_per_day
+
+// How many minutes a clock is ahead of UTC.
+pub type UtcOffset = Int where -minutes_per_day < it < minutes_per_day
+
 // The minutes from `start` up to `end`, which isn't one of them.
 pub data Span { start: Minute, end: Minute } where start < end
