@@ -1,0 +1,103 @@
+// Reads job records from CSV, and sorts them into a roster for each pilot.
+import csv
+import unicode
+import zone
+import ./jobs { Job, Roster }
+import ./spans { UtcOffset }
+
+const columns: [Str; 4] = ["pilot", "start", "end", "journey_home"]
+
+// The years 1 to 9998, so that a window around any record can be printed with a four-digit year.
+type RecordMinute = Int where -1_035_593_280 <= it < 4_222_846_080
+
+data WrittenTime { minute: RecordMinute, utc_offset: UtcOffset }
+data Record { pilot: Text, utc_offset: UtcOffset, job: Job }
+
+pub table Problem | message: Str {
+  missing_column  | "is missing from the header"
+  blank           | "can't be blank"
+  not_a_time      | "must be a time with its offset, such as 2027-01-08T06:30+01:00"
+  has_seconds     | "must be on a whole minute"
+  out_of_range    | "must stay within the years 1 to 9998"
+  not_after_start | "must be after start"
+  not_minutes     | "must be a whole number of minutes, 0 or more"
+}
+
+pub data BadRecord { line: Size, column: Text, problem: Problem }
+
+pub BadRecord is Shown {
+  fn text(self) -> Text { "line {@line}: {@column} {@problem.message}" }
+}
+
+// Returns the rosters in the order in which their pilots first appear.
+pub fn read_rosters(text: Str) -> List<Roster> {
+  var reader = csv.named_reader(text, ',')
+  reader.rename_columns(name => name.trim().lower_ascii())
+  for column in columns {
+    if not reader.names.has(column) { fail BadRecord { line: 1, column, problem: :missing_column } }
+  }
+
+  // A name that's typed in two ways mustn't split a roster, since each half might pass.
+  var by_pilot = Map<Text, List<Record>>()
+  while reader.next() {
+    record = read_record(reader)
+    by_pilot.get_or_insert(unicode.name_key(record.pilot), []).push(record)
+  }
+
+  by_pilot.map((_, records) => roster_of(records))
+}
+
+fn roster_of(records: [Record]) -> Roster {
+  earliest = records.min_by(record => (record.job.start, record.utc_offset))
+    else panic("a pilot is only known from a record")
+  Roster {
+    pilot: earliest.pilot,
+    utc_offset: earliest.utc_offset,
+    jobs: records.map(record => record.job),
+  }
+}
+
+fn read_record(reader: csv.Reader) -> Record {
+  pilot = read_cell(reader, "pilot", parse_name)
+  start = read_cell(reader, "start", parse_time)
+  off_ship = read_cell(reader, "end", cell => parse_end(cell, start.minute))
+  home = read_cell(reader, "journey_home", cell => parse_arrival(cell, off_ship))
+  job = Job { line: reader.line, start: start.minute, off_ship, home }
+  Record { pilot, utc_offset: start.utc_offset, job }
+}
+
+fn read_cell<T: Owned>(reader: csv.Reader, column: Str, parse: fn(Str) -> T fails Problem) -> T {
+  cell = reader.get(column) else panic("the header has every column")
+  parse(unicode.trim(cell)) catch problem { fail BadRecord { line: reader.line, column, problem } }
+}
+
+fn parse_name(cell: Str) -> Text {
+  if cell.is_empty() { fail Problem.blank }
+  cell.replace("\u{a0}", " ").words().list().join(" ")
+}
+
+// The offset is required, because a night on which the clocks change can't be measured without it.
+fn parse_time(cell: Str) -> WrittenTime {
+  parsed = zone.parse_iso8601(cell) else fail Problem.not_a_time
+  (some(moment), some(offset_seconds)) =
+    (parsed.moment(), parsed.offset) else fail Problem.not_a_time
+  if moment.ms() % 60_000 != 0 or parsed.extra_nanos != 0 or offset_seconds % 60 != 0 {
+    fail Problem.has_seconds
+  }
+
+  minute = RecordMinute.of(moment.ms() / 60_000) else fail Problem.out_of_range
+  utc_offset = UtcOffset.of(offset_seconds / 60) else fail Problem.not_a_time
+  WrittenTime { minute, utc_offset }
+}
+
+fn parse_end(cell: Str, start: RecordMinute) -> RecordMinute {
+  end = parse_time(cell).minute
+  if end <= start { fail Problem.not_after_start }
+  end
+}
+
+// Reads the length of the journey home, and returns when it ends.
+fn parse_arrival(cell: Str, off_ship: RecordMinute) -> RecordMinute {
+  journey = cell.parse_digits(10) else fail Problem.not_minutes
+  RecordMinute.of(i128(journey) + off_ship) else fail Problem.out_of_range
+}

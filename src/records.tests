@@ -1,0 +1,66 @@
+fn read_rows(rows: [Str]) -> List<Roster> {
+  read_rosters("pilot,start,end,journey_home\n" + rows.join("\n"))
+}
+
+test "each pilot's records make one roster, however the name is typed" {
+  rosters = read_rows([
+    "ann  LEE ,1970-01-01T05:00Z,1970-01-01T06:00Z,0",
+    "Bo,1969-12-31 23:00Z,1970-01-01T00:01:00Z,5",
+    "Ann\u{a0}Lee,1970-01-01T02:00+01:00,1970-01-01T03:00+01:00, 30",
+  ])
+  anns = [
+    Job { line: 2, start: 300, off_ship: 360, home: 360 },
+    Job { line: 4, start: 60, off_ship: 120, home: 150 },
+  ]
+  expect rosters == [
+    Roster { pilot: "Ann Lee", utc_offset: 60, jobs: anns },
+    Roster {
+      pilot: "Bo",
+      utc_offset: 0,
+      jobs: [Job { line: 3, start: -60, off_ship: 1, home: 6 }],
+    },
+  ]
+}
+
+test "a job across a clock change has its real length" {
+  job = read_rows(["Ann,2027-10-31T01:00+02:00,2027-10-31T04:00+01:00,0"])[0].jobs[0]
+  expect job.off_ship - job.start == 240
+}
+
+test "columns are found by name, and others are ignored" {
+  text = "Ship, Journey_Home,End,Start,Pilot\r\nAda,7,1970-01-01T01:00Z,1970-01-01T00:00Z,Ann\r\n"
+  expect read_rosters(text)[0].jobs == [Job { line: 2, start: 0, off_ship: 60, home: 67 }]
+}
+
+test "a file needs its header, even if it has no records" {
+  expect read_rows([]).is_empty()
+  expect read_rosters("") fails BadRecord { line: 1, column: "pilot", problem: :missing_column }
+  expect read_rosters("pilot,start,end\n") fails BadRecord { column: "journey_home", .. }
+}
+
+test "the first and last minutes that a record can have" {
+  expect read_rows(["Ann,0001-01-01T00:00Z,9998-12-31T23:58Z,1"]).size == 1
+}
+
+fn refusal(row: Str) -> Text {
+  _ = read_rows([row]) catch BadRecord(bad) { return "{bad.line} {bad.column} {bad.problem.name}" }
+  "accepted"
+}
+
+test "a bad record is refused, with its line and column" {
+  expect refusal(" ,2027-01-08T06:00Z,2027-01-08T07:00Z,0") == "2 pilot blank"
+  expect refusal("A,2027-01-08T06:00,2027-01-08T07:00Z,0") == "2 start not_a_time"
+  expect refusal("A,2027-01-08T06:00Z,2027-02-30T07:00Z,0") == "2 end not_a_time"
+  expect refusal("A,2027-01-08T06:00:01Z,2027-01-08T07:00Z,0") == "2 start has_seconds"
+  expect refusal("A,2027-01-08T06:00Z,2027-01-08T07:00+01:00,0") == "2 end not_after_start"
+  expect refusal("A,0000-12-31T23:59Z,2027-01-08T07:00Z,0") == "2 start out_of_range"
+  for journey in ["", "-1", "1.5"] {
+    expect refusal("A,2027-01-08T06:00Z,2027-01-08T07:00Z,{journey}")
+      == "2 journey_home not_minutes"
+  }
+
+  for journey in ["1", "9223372036854775807"] {
+    expect refusal("A,2027-01-08T06:00Z,9998-12-31T23:59Z,{journey}")
+      == "2 journey_home out_of_range"
+  }
+}
