@@ -1,4 +1,25 @@
 // Helpers that the tests of several modules share.
+import ./jobs { Job }
 import ./spans { Span }
 
 pub fn minutes(start: Int, end: Int) -> Span { Span { start, end } }
+
+pub fn job_between(start: Int, off_ship: Int, journey: Int = 0) -> Job {
+  Job { line: 0, start, off_ship, home: off_ship + journey }
+}
+
+pub type StartHour = Int where -36 <= it <= 36
+pub type Hours = Int where 1 <= it <= 9
+pub type HalfHours = Int where 0 <= it <= 3
+pub type Nudge = Int where -1 <= it <= 1
+
+// A generated job. Its times are on or beside the hour, so that jobs often tie, touch, or meet a
+// rule to the minute.
+pub data DrawnJob { hour: StartHour, nudge: Nudge, hours: Hours, journey: HalfHours }
+
+pub fn jobs_of(drawn: [DrawnJob]) -> List<Job> {
+  List.filled_by(drawn.size, at => {
+    DrawnJob { hour, nudge, hours, journey } = drawn[at]
+    Job { ..job_between(hour * 60 + nudge, (hour + hours) * 60, journey * 30), line: at + 2 }
+  })
+}
