@@ -1,5 +1,6 @@
 // Helpers that the tests of several modules share.
 import ./jobs { Job }
+import ./rest_rules { Rules }
 import ./spans { Span }
 
 pub fn minutes(start: Int, end: Int) -> Span { Span { start, end } }
@@ -22,4 +23,20 @@ pub fn jobs_of(drawn: [DrawnJob]) -> List<Job> {
     DrawnJob { hour, nudge, hours, journey } = drawn[at]
     Job { ..job_between(hour * 60 + nudge, (hour + hours) * 60, journey * 30), line: at + 2 }
   })
+}
+
+pub type RestHours = Int where 0 <= it <= 24
+pub type UnbrokenHours = Int where 0 <= it <= 12
+pub type PieceLimit = Int where 1 <= it <= 4
+pub type GapHours = Int where 0 <= it <= 3
+
+pub data DrawnRules { rest: RestHours, unbroken: UnbrokenHours, pieces: PieceLimit, gap: GapHours }
+
+pub fn rules_of(drawn: DrawnRules) -> Rules {
+  Rules {
+    min_rest: drawn.rest * 60,
+    min_unbroken: drawn.unbroken * 60,
+    max_pieces: drawn.pieces,
+    min_gap: max(drawn.gap * 60, 1),
+  }
 }

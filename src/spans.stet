@@ -14,4 +14,4 @@ pub type UtcOffset = Int where -minutes_per_day < it < minutes_per_day
 // The minutes from `start` up to `end`, which isn't one of them.
 pub data Span { start: Minute, end: Minute } where start < end
 
-pub fn Span.length(self) -> Int { @end - @start }
+pub fn Span.length(self) -> Size { @end - @start }
