@@ -1,0 +1,88 @@
+// Words the comparisons for a person to read.
+import printf
+import unicode
+import zone
+import ./comparison { Comparison, Finding }
+import ./rest_rules { Fault, Rules }
+import ./spans { Minute, Span, UtcOffset }
+
+// Lists the rosters that the two checks judge differently, or every roster, and then counts them.
+pub fn render(comparisons: [Comparison], rules: Rules, lists_all: Bool) -> Text {
+  listed = comparisons.filter(roster => lists_all or roster.differs())
+  listed.map(roster => roster_text(roster, rules) + "\n").join("") + summary(comparisons)
+}
+
+fn summary(comparisons: [Comparison]) -> Text {
+  differ = comparisons.count(roster => roster.differs())
+  fail_both = comparisons.count(roster => not roster.passes_daily() and not roster.passes_rolling())
+  pass_both = comparisons.count(roster => roster.passes_daily() and roster.passes_rolling())
+  rosters = comparisons.size.with_noun("roster", "rosters")
+  "{rosters}: {differ} judged differently, {fail_both} failing both, {pass_both} passing both\n"
+}
+
+fn roster_text(roster: Comparison, rules: Rules) -> Text {
+  pilot = printf.replace_control_chars(roster.pilot)
+  (daily, rolling) = (verdict(roster.passes_daily()), verdict(roster.passes_rolling()))
+  var text = "{pilot}: {daily} the daily check, {rolling} the rolling check\n"
+  if roster.short_day is some(day) {
+    date = format_time("%F (UTC%:z)", day.midnight, roster.utc_offset)
+    text.add("  Calendar day {date}\n    {fault_text(:too_little_rest(day.rest), rules)}\n")
+  }
+
+  for finding in roster.findings { text.add(finding_text(finding, rules, roster.utc_offset)) }
+  text
+}
+
+fn verdict(passes: Bool) -> Str {
+  if passes { "passes" } else { "fails" }
+}
+
+fn finding_text(finding: Finding, rules: Rules, utc_offset: UtcOffset) -> Text {
+  window = finding.breach.window
+  clock = format_time("UTC%:z", window.start, utc_offset)
+  var text = "  Window {span_text(window, utc_offset)} ({clock})\n"
+  for fault in finding.breach.faults { text.add("    {fault_text(fault, rules)}\n") }
+  for line in minutes_table(finding, utc_offset).lines() { text.add("    {line}\n") }
+  text
+}
+
+fn fault_text(fault: Fault, rules: Rules) -> Text {
+  match fault {
+    :too_little_rest(total) => "Too little rest: {total} min, where {rules.min_rest} are required"
+    :no_long_rest(longest) =>
+      "Longest rest too short: {longest} min, where {rules.min_unbroken} are required"
+    :too_many_pieces(held) => "Too many pieces: {held} min in the longest {rules.max_pieces}, "
+      + "where {rules.min_rest} are required"
+  }
+}
+
+// Accounts for every minute of the window, as duty, as rest or as a gap that's too short for rest.
+fn minutes_table(finding: Finding, utc_offset: UtcOffset) -> Text {
+  var rows = List<List<Text>>()
+  for entry in finding.duty {
+    rows.push(["line {entry.job.line}", "{entry.span.length()}", span_text(entry.span, utc_offset)])
+  }
+
+  rows.push(["all duty", "{finding.duty_minutes}"])
+
+  rests = finding.breach.rests
+  for at, rest in rests {
+    rows.push(["rest {at + 1}", "{rest.length()}", span_text(rest, utc_offset)])
+  }
+
+  rest_minutes = rests.sum(rest => rest.length())
+  rows.push(["all rest", "{rest_minutes}", "in {rests.size.with_noun("piece", "pieces")}"])
+
+  in_short_gaps = finding.breach.window.length() - finding.duty_minutes - rest_minutes
+  if in_short_gaps != 0 { rows.push(["short gaps", "{in_short_gaps}"]) }
+  unicode.format_table(rows, [:left, :right])
+}
+
+fn span_text(span: Span, utc_offset: UtcOffset) -> Text {
+  "{format_time("%F %R", span.start, utc_offset)} to {format_time("%F %R", span.end, utc_offset)}"
+}
+
+fn format_time(pattern: Str, minute: Minute, utc_offset: UtcOffset) -> Text {
+  clock = zone.Offset { seconds: utc_offset * 60, name: "" }
+  clock.format(pattern, Moment.from_seconds(minute * 60))
+}
