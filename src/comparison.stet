@@ -1,5 +1,5 @@
 // Judges a roster by both checks.
-import ./jobs { Roster }
+import ./jobs { Job, Roster, count_duty }
 import ./legacy { Legacy, ShortDay }
 import ./periods { Periods }
 import ./rest_rules { Rules }
@@ -17,7 +17,19 @@ pub data Comparison {
   findings: List<Finding>,  // from the rolling check
 }
 
+// The finding's entries come from the records, and its total is both their sum and the number of
+// minutes in its window that any record covers.
+pub spec fn Finding.adds_up(self, jobs: [Job]) -> Bool {
+  timesheet.are_from(@duty, jobs)
+    and @duty_minutes == @duty.sum(entry => entry.span.end - entry.span.start)
+    and @duty_minutes == count_duty(jobs, @breach.window.start, @breach.window.end)
+}
+
 pub fn Comparison.of(roster: Roster, rules: Rules) -> Comparison {
+  claim if succeeds {
+    every finding in result.findings { finding.adds_up(roster.jobs) }
+  }
+
   on_ships = roster.jobs.map(job => job.without_journey())
   short_day = Legacy.find_short_day(on_ships, roster.utc_offset, rules.min_rest)
 
@@ -28,8 +40,11 @@ pub fn Comparison.of(roster: Roster, rules: Rules) -> Comparison {
 }
 
 fn with_duty(take breach: Breach, sheet: Timesheet) -> Finding {
+  claim result.adds_up(sheet.jobs) and result.breach == old breach
+
   duty = sheet.during(breach.window)
   duty_minutes = timesheet.total_minutes(duty)
+  proof timesheet.entries_add_up(duty, sheet.jobs, breach.window.start, breach.window.end)
   Finding { breach, duty, duty_minutes }
 }
 

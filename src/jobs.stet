@@ -16,3 +16,12 @@ pub fn Job.without_journey(self) -> Span { Span { start: @start, end: @off_ship 
 
 // What the new check calls duty.
 pub fn Job.with_journey(self) -> Span { Span { start: @start, end: @home } }
+
+// Whether the records have the pilot on a job in this minute, or on the journey home from one.
+pub spec fn is_on_duty(jobs: [Job], minute: Int) -> Bool {
+  any job in jobs { job.start <= minute < job.home }
+}
+
+pub spec fn count_duty(jobs: [Job], from: Int, to: Int) -> Int {
+  range_list(from, to).count(minute => is_on_duty(jobs, minute))
+}
