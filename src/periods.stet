@@ -1,17 +1,35 @@
 // Duty periods, from the C module's builder. Nothing is proved about C, so its answer is compared
 // with the timesheet before a verdict rests on it.
-import ./jobs { Job }
+import ./jobs { Job, is_on_duty }
 import ./legacy { Legacy }
 import ./spans { Span }
-import ./timesheet { Entry, Timesheet }
+import ./timesheet { Entry, Timesheet, is_credited }
+
+pub type Periods { pub readonly spans: List<Span> }
+  claim have_gaps(@spans)
 
 // The spans are in order of time, with a gap between each two.
-pub type Periods { pub readonly spans: List<Span> }
+pub spec fn have_gaps(spans: [Span]) -> Bool {
+  every later in 0..spans.size {
+    every earlier in 0..later { spans[earlier].end < spans[later].start }
+  }
+}
+
+pub spec fn is_covered(spans: [Span], minute: Int) -> Bool {
+  any span in spans { span.start <= minute < span.end }
+}
+
+// The periods hold every minute of the jobs, and no other.
+pub spec fn Periods.are_of(self, jobs: [Job]) -> Bool {
+  every minute: Int { is_covered(@spans, minute) == is_on_duty(jobs, minute) }
+}
 
 pub data WrongPeriods {}
 
 // Each job's journey home is part of its period.
 pub fn Periods.build(jobs: [Job]) -> Periods {
+  claim if succeeds { result.are_of(jobs) }
+
   spans = Legacy.build_periods(jobs.map(job => job.with_journey()))
   if not (are_apart(spans) and are_filled_by(spans, Timesheet.of(jobs).entries)) {
     fail WrongPeriods {}
@@ -21,7 +39,11 @@ pub fn Periods.build(jobs: [Job]) -> Periods {
 }
 
 fn are_apart(spans: [Span]) -> Bool {
+  claim result == have_gaps(spans)
+
   for at in 1..spans.size {
+    invariant have_gaps(spans[..min(at, spans.size)])
+
     if spans[at - 1].end >= spans[at].start { return false }
   }
 
@@ -30,10 +52,25 @@ fn are_apart(spans: [Span]) -> Bool {
 
 // Tests that the entries, laid end to end, make up exactly these spans.
 fn are_filled_by(spans: [Span], entries: [Entry]) -> Bool {
+  claim if result {
+    every minute: Int { is_covered(spans, minute) == is_credited(entries, minute) }
+  }
+
   var used = 0
-  for span in spans {
+  for at, span in spans {
+    invariant 0 <= used <= entries.size
+    invariant every minute: Int {
+      is_credited(entries[..used], minute) == is_covered(spans[..at], minute)
+    }
+
     var reached = span.start
     while reached < span.end {
+      invariant 0 <= used <= entries.size and span.start <= reached <= span.end
+      invariant every minute: Int {
+        is_credited(entries[..used], minute)
+          == (is_covered(spans[..at], minute) or span.start <= minute < reached)
+      }
+
       entry = entries.get(used) else return false
       if entry.span.start != reached or entry.span.end > span.end { return false }
       reached = entry.span.end
