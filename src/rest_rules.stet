@@ -1,4 +1,6 @@
 // The association's rules, as they apply to the pieces of rest in one rolling day.
+part proofs/rest_rules
+
 import ./spans { DayMinutes }
 
 pub type Positive = Int where it >= 1
@@ -16,9 +18,24 @@ pub type Fault =
   | no_long_rest(longest: Int)
   | too_many_pieces(in_allowed_pieces: Int)
 
+// The most rest that any choice of up to `count` pieces holds.
+pub spec fn most_in(pieces: [Int], count: Int) -> Int {
+  if count <= 0 { return 0 }
+  last = pieces.last() else return 0
+  earlier = pieces[..pieces.size - 1]
+  max(most_in(earlier, count), most_in(earlier, count - 1) + last)
+}
+
+// One piece is long enough, and the required rest can be made up from few enough of them.
+pub spec fn Rules.allow_split(self, pieces: [Int]) -> Bool {
+  most_in(pieces, 1) >= @min_unbroken and most_in(pieces, @max_pieces) >= @min_rest
+}
+
 // `pieces` has the length of each rest. More pieces than the limit are no fault, so long as the
 // required rest can be made up without them.
 pub fn Rules.faults(self, pieces: [Size]) -> List<Fault> {
+  claim result.is_empty() == (pieces.sum() >= @min_rest and @allow_split(pieces))
+
   total = pieces.sum()
   longest = sum_of_longest(pieces, 1)
   in_allowed_pieces = sum_of_longest(pieces, @max_pieces)
@@ -31,6 +48,10 @@ pub fn Rules.faults(self, pieces: [Size]) -> List<Fault> {
 }
 
 fn sum_of_longest(pieces: [Size], count: Positive) -> Int {
+  claim result == most_in(pieces, count)
+
   in_order = pieces.sorted()
+  proof order_is_ignored(pieces, in_order, count)
+  proof longest_hold_most(in_order, count)
   in_order[max(in_order.size - count, 0)..].sum()
 }

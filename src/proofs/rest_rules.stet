@@ -1,0 +1,47 @@
+// Lemmas about `most_in`.
+part of rest_rules
+
+// Any piece can play the part that the last one has in the definition.
+proof fn any_piece_can_be_last(pieces: [Int], at: Int, count: Int) {
+  require 0 <= at < pieces.size, count >= 1
+  claim most_in(pieces, count)
+    == max(most_in(pieces.without(at), count), most_in(pieces.without(at), count - 1) + pieces[at])
+
+  if at < pieces.size - 1 {
+    earlier = pieces[..pieces.size - 1]
+    prove pieces.without(at)[..pieces.size - 2] == earlier.without(at)
+    any_piece_can_be_last(earlier, at, count)
+    if count > 1 { any_piece_can_be_last(earlier, at, count - 1) }
+  }
+}
+
+proof fn order_is_ignored(a: [Int], b: [Int], count: Int) {
+  require is_permutation(a, b)
+  claim most_in(a, count) == most_in(b, count)
+
+  if count >= 1 and a.last() is some(last) and b.find(last) is some(at) {
+    any_piece_can_be_last(b, at, count)
+    order_is_ignored(a[..a.size - 1], b.without(at), count)
+    order_is_ignored(a[..a.size - 1], b.without(at), count - 1)
+  }
+}
+
+proof fn one_more_adds_at_most(pieces: [Int], count: Int, longest: Int) {
+  require longest >= 0, every piece in pieces { piece <= longest }
+  claim most_in(pieces, count) <= most_in(pieces, count - 1) + longest
+
+  if pieces.size > 0 {
+    one_more_adds_at_most(pieces[..pieces.size - 1], count, longest)
+    one_more_adds_at_most(pieces[..pieces.size - 1], count - 1, longest)
+  }
+}
+
+proof fn longest_hold_most(pieces: [Int], count: Int) {
+  require count >= 0, pieces.is_sorted(), every piece in pieces { piece >= 0 }
+  claim most_in(pieces, count) == pieces[max(pieces.size - count, 0)..].sum()
+
+  if count >= 1 and pieces.last() is some(last) {
+    longest_hold_most(pieces[..pieces.size - 1], count - 1)
+    one_more_adds_at_most(pieces[..pieces.size - 1], count, last)
+  }
+}
