@@ -5,24 +5,69 @@
 // its end for any that it loses at its start.
 import ./periods { Periods }
 import ./rest_rules { Fault, Rules }
-import ./spans { Minute, Span, minutes_per_day }
+import ./spans { Span, minutes_per_day }
+import ./windows { day_passes, is_resting }
 
 // A rolling day that breaks the rules, with the parts of it that count as rest.
 pub data Breach { window: Span, rests: List<Span>, faults: List<Fault> }
 
+// The window is a day that breaks the rules, and all that it shows as rest is rest.
+pub spec fn Breach.is_real(self, spans: [Span], rules: Rules) -> Bool {
+  @window.end - @window.start == 24 * 60
+    and not day_passes(spans, rules, @window.end)
+    and are_rest(@rests, spans, rules.min_gap)
+}
+
+spec fn are_rest(rests: [Span], spans: [Span], min_gap: Int) -> Bool {
+  every rest in rests {
+    every minute in rest.start..rest.end { is_resting(spans, min_gap, minute) }
+  }
+}
+
 // Returns the worst window for each spell of work that breaks a rule, in order of time.
 pub fn find_breaches(periods: Periods, rules: Rules) -> List<Breach> {
-  var breaches = List<Breach>()
-  for at, period in periods.spans {
-    if not has_rest_before(periods, at + 1, rules.min_gap) { continue }
+  claim result.is_empty() == every end: Int { day_passes(periods.spans, rules, end) }
+  claim every breach in result { breach.is_real(periods.spans, rules) }
 
-    window = Span { start: period.end - minutes_per_day, end: period.end }
-    rests = rests_since(periods, window.start, at, rules.min_gap)
-    faults = rules.faults(rests.map(rest => rest.length()))
-    if not faults.is_empty() { breaches.push(Breach { window, rests, faults }) }
+  var breaches = List<Breach>()
+  for at in 0..periods.spans.size {
+    invariant every breach in breaches { breach.is_real(periods.spans, rules) }
+    invariant if breaches.is_empty() { windows.pass_before_rests(periods.spans, rules, at) }
+
+    if not has_rest_before(periods, at + 1, rules.min_gap) { continue }
+    if judge_day(periods, at, rules) is some(breach) { breaches.push(breach) }
+  }
+
+  prove every end: Int {
+    if breaches.is_empty() { day_passes(periods.spans, rules, end) }
+  } by {
+    windows.every_day_passes(periods.spans, rules, end)
+  }
+
+  prove if breaches.first() is some(first) {
+    not day_passes(periods.spans, rules, first.window.end)
   }
 
   breaches
+}
+
+// Judges the day that ends with the period at `last`.
+fn judge_day(periods: Periods, last: Size, rules: Rules) -> Breach? {
+  require last < periods.spans.size
+  claim (result is none) == day_passes(periods.spans, rules, periods.spans[last].end)
+  claim if result is some(breach) { breach.is_real(periods.spans, rules) }
+
+  end = periods.spans[last].end
+  window = Span { start: end - minutes_per_day, end }
+  rests = rests_in(periods, window, last, rules.min_gap)
+  faults = rules.faults(rests.map(rest => rest.length()))
+
+  spec pieces = windows.pieces(periods.spans, rules.min_gap, window.start, end)
+  prove rests.map(rest => rest.length()) == pieces.filter(piece => piece != 0)
+  proof rest_rules.empty_pieces_are_ignored(pieces, 1)
+  proof rest_rules.empty_pieces_are_ignored(pieces, rules.max_pieces)
+  prove not is_resting(periods.spans, rules.min_gap, end - 1)
+  if faults.is_empty() { none } else { Breach { window, rests, faults } }
 }
 
 // The time before the first period and after the last is taken to be rest.
@@ -31,20 +76,34 @@ fn has_rest_before(periods: Periods, at: Size, min_gap: Int) -> Bool {
   at == 0 or at >= spans.size or spans[at].start - spans[at - 1].end >= min_gap
 }
 
-// Returns the rests between the minute `from` and the period at `last`. A gap is judged by its
-// whole length, even where `from` cuts it.
-fn rests_since(periods: Periods, from: Minute, last: Size, min_gap: Int) -> List<Span> {
-  require last < periods.spans.size
+// Returns the rests in a window that ends with the period at `last`. A gap is judged by its whole
+// length, even where the window cuts it.
+fn rests_in(periods: Periods, window: Span, last: Size, min_gap: Int) -> List<Span> {
+  require last < periods.spans.size and window.end == periods.spans[last].end
+  spec pieces = windows.pieces(periods.spans, min_gap, window.start, window.end)
+  claim result.map(rest => rest.end - rest.start) == pieces.filter(piece => piece != 0)
+  claim are_rest(result, periods.spans, min_gap)
 
   spans = periods.spans
-  first = spans.partition_point(span => span.start <= from)
+  first = spans.partition_point(span => span.start <= window.start)
+  prove first <= last + 1
+  proof filter_none(pieces[..first], piece => piece != 0)
   var rests = List<Span>()
   for at in first..last + 1 {
+    invariant rests.map(rest => rest.end - rest.start) == pieces[..at].filter(piece => piece != 0)
+    invariant are_rest(rests, spans, min_gap)
+
     if has_rest_before(periods, at, min_gap) {
-      start = if at == 0 { from } else { max(from, spans[at - 1].end) }
+      start = if at == 0 { window.start } else { max(window.start, spans[at - 1].end) }
+      prove every minute in start..spans[at].start {
+        windows.piece(spans, min_gap, at, minute, minute + 1) > 0
+      }
+
       rests.push(Span { start, end: spans[at].start })
     }
   }
 
+  proof filter_none(pieces[last + 1..], piece => piece != 0)
+  proof filter_join(pieces[..last + 1], pieces[last + 1..], piece => piece != 0)
   rests
 }

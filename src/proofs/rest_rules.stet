@@ -45,3 +45,33 @@ proof fn longest_hold_most(pieces: [Int], count: Int) {
     one_more_adds_at_most(pieces[..pieces.size - 1], count, last)
   }
 }
+
+pub proof fn longer_pieces_hold_more(shorter: [Int], longer: [Int], count: Int) {
+  require shorter.size == longer.size, every at, piece in shorter { piece <= longer[at] }
+  claim most_in(shorter, count) <= most_in(longer, count) and shorter.sum() <= longer.sum()
+
+  if shorter.size > 0 {
+    longer_pieces_hold_more(shorter[..shorter.size - 1], longer[..longer.size - 1], count)
+    longer_pieces_hold_more(shorter[..shorter.size - 1], longer[..longer.size - 1], count - 1)
+  }
+}
+
+proof fn more_pieces_hold_more(pieces: [Int], count: Int) {
+  claim 0 <= most_in(pieces, count - 1) <= most_in(pieces, count)
+
+  if pieces.size > 0 {
+    more_pieces_hold_more(pieces[..pieces.size - 1], count)
+    more_pieces_hold_more(pieces[..pieces.size - 1], count - 1)
+  }
+}
+
+pub proof fn empty_pieces_are_ignored(pieces: [Int], count: Int) {
+  claim most_in(pieces.filter(piece => piece != 0), count) == most_in(pieces, count)
+  claim pieces.filter(piece => piece != 0).sum() == pieces.sum()
+
+  if pieces.size > 0 {
+    empty_pieces_are_ignored(pieces[..pieces.size - 1], count)
+    empty_pieces_are_ignored(pieces[..pieces.size - 1], count - 1)
+    more_pieces_hold_more(pieces[..pieces.size - 1], count)
+  }
+}

@@ -1,0 +1,75 @@
+// Why it's enough to try the days that end as a rest begins. Each lemma slides a window a minute at
+// a time.
+part of windows
+
+pub proof fn pieces_count_the_rest(spans: [Span], min_gap: Int, from: Int, to: Int) {
+  require have_gaps(spans), from <= to
+  claim pieces(spans, min_gap, from, to).sum()
+    == range_list(from, to).count(minute => is_resting(spans, min_gap, minute))
+  decreases to - from
+
+  if from < to {
+    pieces_count_the_rest(spans, min_gap, from, to - 1)
+    gaps = range_list(0, spans.size + 1)
+    if gaps.find_where(at => piece(spans, min_gap, at, to - 1, to) > 0) is some(grown) {
+      sum_differs_at(
+        gaps,
+        grown,
+        at => piece(spans, min_gap, at, from, to),
+        at => piece(spans, min_gap, at, from, to - 1),
+      )
+    } else {
+      sum_same(
+        gaps,
+        at => piece(spans, min_gap, at, from, to),
+        at => piece(spans, min_gap, at, from, to - 1),
+      )
+    }
+  }
+}
+
+// The days pass that end with one of the first `count` periods, where a rest follows it.
+pub spec fn pass_before_rests(spans: [Span], rules: Rules, count: Int) -> Bool {
+  every at, span in spans {
+    if at < count and is_rest_gap(spans, rules.min_gap, at + 1) {
+      day_passes(spans, rules, span.end)
+    }
+  }
+}
+
+// Slides the window later, to the next rest. No piece grows on the way.
+proof fn working_day_passes(spans: [Span], rules: Rules, end: Int) {
+  require have_gaps(spans), pass_before_rests(spans, rules, spans.size)
+  require spans.size > 0, not is_resting(spans, rules.min_gap, end - 1)
+  claim day_passes(spans, rules, end)
+  decreases spans[spans.size - 1].end - end
+
+  prove every at in 0..spans.size + 1 { piece(spans, rules.min_gap, at, end - 1, end) == 0 }
+
+  if not is_resting(spans, rules.min_gap, end) {
+    prove piece(spans, rules.min_gap, spans.size, end, end + 1) == 0
+    working_day_passes(spans, rules, end + 1)
+    now = pieces(spans, rules.min_gap, end - 1440, end)
+    later = pieces(spans, rules.min_gap, end - 1439, end + 1)
+    rest_rules.longer_pieces_hold_more(later, now, 1)
+    rest_rules.longer_pieces_hold_more(later, now, rules.max_pieces)
+  }
+}
+
+// Slides the window earlier, to the start of the rest that it ends in. Its total never grows.
+pub proof fn every_day_passes(spans: [Span], rules: Rules, end: Int) {
+  require have_gaps(spans), pass_before_rests(spans, rules, spans.size)
+  claim day_passes(spans, rules, end)
+  decreases if spans.size > 0 { end - spans[0].start } else { 0 }
+
+  if spans.size == 0 or end <= spans[0].start {
+    prove piece(spans, rules.min_gap, 0, end - 1, end) == 1
+    prove pieces(spans, rules.min_gap, end - 1440, end)[0] == 1440
+  } else if is_resting(spans, rules.min_gap, end - 1) {
+    every_day_passes(spans, rules, end - 1)
+    pieces_count_the_rest(spans, rules.min_gap, end - 1440, end)
+    pieces_count_the_rest(spans, rules.min_gap, end - 1441, end - 1)
+  } else {
+    working_day_passes(spans, rules, end)
+  }
+}

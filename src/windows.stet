@@ -1,0 +1,34 @@
+// What it means for a rolling day to keep the rules. None of this runs: the rolling check is proved
+// against it. Gap `at` is the one before the period `spans[at]`, and gap `spans.size` is the time
+// after the last.
+part proofs/windows
+
+import ./periods { have_gaps }
+import ./rest_rules { Rules }
+import ./spans { Span }
+
+pub spec fn is_rest_gap(spans: [Span], min_gap: Int, at: Int) -> Bool {
+  if 0 < at < spans.size { spans[at].start - spans[at - 1].end >= min_gap } else { true }
+}
+
+// The minutes of rest that one gap gives to `from..to`.
+pub spec fn piece(spans: [Span], min_gap: Int, at: Int, from: Int, to: Int) -> Int {
+  start = if 0 < at <= spans.size { max(from, spans[at - 1].end) } else { from }
+  end = if 0 <= at < spans.size { min(to, spans[at].start) } else { to }
+  if is_rest_gap(spans, min_gap, at) { max(end - start, 0) } else { 0 }
+}
+
+pub spec fn pieces(spans: [Span], min_gap: Int, from: Int, to: Int) -> [Int] {
+  range_list(0, spans.size + 1).map(at => piece(spans, min_gap, at, from, to))
+}
+
+pub spec fn is_resting(spans: [Span], min_gap: Int, minute: Int) -> Bool {
+  any at in 0..spans.size + 1 { piece(spans, min_gap, at, minute, minute + 1) > 0 }
+}
+
+// A day that ends during a rest needs only the total, since it's the window that broke that rest.
+pub spec fn day_passes(spans: [Span], rules: Rules, end: Int) -> Bool {
+  rest = pieces(spans, rules.min_gap, end - 24 * 60, end)
+  rest.sum() >= rules.min_rest
+    and (is_resting(spans, rules.min_gap, end - 1) or rules.allow_split(rest))
+}
