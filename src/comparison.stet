@@ -1,11 +1,12 @@
 // Judges a roster by both checks.
-import ./jobs { Job, Roster, count_duty }
+import ./jobs { Job, Roster, count_duty, count_rest, is_in_long_gap }
 import ./legacy { Legacy, ShortDay }
 import ./periods { Periods }
 import ./rest_rules { Rules }
 import ./rolling { Breach }
 import ./spans { UtcOffset }
 import ./timesheet { Entry, Timesheet }
+import ./windows
 
 // A breach, with the duty that the records put in its window.
 pub data Finding { breach: Breach, duty: List<Entry>, duty_minutes: Int }
@@ -25,9 +26,26 @@ pub spec fn Finding.adds_up(self, jobs: [Job]) -> Bool {
     and @duty_minutes == count_duty(jobs, @breach.window.start, @breach.window.end)
 }
 
+pub spec fn Finding.shows_only_long_gaps(self, jobs: [Job], min_gap: Int) -> Bool {
+  every rest in @breach.rests {
+    every minute in rest.start..rest.end { is_in_long_gap(jobs, min_gap, minute) }
+  }
+}
+
 pub fn Comparison.of(roster: Roster, rules: Rules) -> Comparison {
   claim if succeeds {
     every finding in result.findings { finding.adds_up(roster.jobs) }
+  }
+
+  claim if succeeds {
+    every finding in result.findings { finding.shows_only_long_gaps(roster.jobs, rules.min_gap) }
+  }
+
+  // No pilot passes who, by the records, is short of real rest in any 24 hours.
+  claim if succeeds and result.passes_rolling() {
+    every end: Int {
+      count_rest(roster.jobs, rules.min_gap, end - 24 * 60, end) >= rules.min_rest
+    }
   }
 
   on_ships = roster.jobs.map(job => job.without_journey())
@@ -36,6 +54,22 @@ pub fn Comparison.of(roster: Roster, rules: Rules) -> Comparison {
   periods = Periods.build(roster.jobs)
   sheet = Timesheet.of(roster.jobs)
   findings = rolling.find_breaches(periods, rules).map(breach => with_duty(breach, sheet))
+
+  prove every minute: Int {
+    windows.is_resting(periods.spans, rules.min_gap, minute)
+      == is_in_long_gap(roster.jobs, rules.min_gap, minute)
+  } by {
+    windows.rest_is_the_long_gaps(periods, roster.jobs, rules.min_gap, minute)
+  }
+
+  prove every end: Int {
+    if findings.is_empty() {
+      count_rest(roster.jobs, rules.min_gap, end - 24 * 60, end) >= rules.min_rest
+    }
+  } by {
+    windows.passing_day_has_its_rest(periods, roster.jobs, rules, end)
+  }
+
   Comparison { pilot: roster.pilot, utc_offset: roster.utc_offset, short_day, findings }
 }
 

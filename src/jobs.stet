@@ -25,3 +25,16 @@ pub spec fn is_on_duty(jobs: [Job], minute: Int) -> Bool {
 pub spec fn count_duty(jobs: [Job], from: Int, to: Int) -> Int {
   range_list(from, to).count(minute => is_on_duty(jobs, minute))
 }
+
+pub spec fn is_free(jobs: [Job], from: Int, to: Int) -> Bool {
+  every minute in from..to { not is_on_duty(jobs, minute) }
+}
+
+// Whether this is one of `min_gap` minutes in a row that are all off duty.
+pub spec fn is_in_long_gap(jobs: [Job], min_gap: Int, minute: Int) -> Bool {
+  any from in minute - min_gap + 1..minute + 1 { is_free(jobs, from, from + min_gap) }
+}
+
+pub spec fn count_rest(jobs: [Job], min_gap: Int, from: Int, to: Int) -> Int {
+  range_list(from, to).count(minute => is_in_long_gap(jobs, min_gap, minute))
+}

@@ -1,9 +1,10 @@
 // What it means for a rolling day to keep the rules. None of this runs: the rolling check is proved
 // against it. Gap `at` is the one before the period `spans[at]`, and gap `spans.size` is the time
 // after the last.
-part proofs/windows
+part proofs/gaps, proofs/windows
 
-import ./periods { have_gaps }
+import ./jobs { Job, count_rest, is_free, is_in_long_gap, is_on_duty }
+import ./periods { Periods, have_gaps, is_covered }
 import ./rest_rules { Rules }
 import ./spans { Span }
 

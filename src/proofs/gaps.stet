@@ -1,0 +1,33 @@
+// Ties what the periods call rest to the records themselves.
+part of windows
+
+pub proof fn rest_is_the_long_gaps(periods: Periods, jobs: [Job], min_gap: Int, minute: Int) {
+  require periods.are_of(jobs), min_gap >= 1
+  claim is_resting(periods.spans, min_gap, minute) == is_in_long_gap(jobs, min_gap, minute)
+
+  spans = periods.spans
+  at = spans.find_where(span => span.end > minute) else spans.size
+  prove is_resting(spans, min_gap, minute) == (piece(spans, min_gap, at, minute, minute + 1) > 0)
+  if is_resting(spans, min_gap, minute) {
+    from = if at < spans.size { min(minute, spans[at].start - min_gap) } else { minute }
+    prove every other in from..from + min_gap { not is_covered(spans, other) }
+    prove is_free(jobs, from, from + min_gap)
+  } else if spans[at].start <= minute {
+    prove is_covered(spans, minute) and is_on_duty(jobs, minute)
+  } else {
+    prove is_covered(spans, spans[at].start) and is_on_duty(jobs, spans[at].start)
+    prove is_covered(spans, spans[at - 1].end - 1) and is_on_duty(jobs, spans[at - 1].end - 1)
+  }
+}
+
+pub proof fn passing_day_has_its_rest(periods: Periods, jobs: [Job], rules: Rules, end: Int) {
+  require periods.are_of(jobs), day_passes(periods.spans, rules, end)
+  claim count_rest(jobs, rules.min_gap, end - 24 * 60, end) >= rules.min_rest
+
+  pieces_count_the_rest(periods.spans, rules.min_gap, end - 1440, end)
+  prove every minute in end - 1440..end {
+    is_resting(periods.spans, rules.min_gap, minute) == is_in_long_gap(jobs, rules.min_gap, minute)
+  } by {
+    rest_is_the_long_gaps(periods, jobs, rules.min_gap, minute)
+  }
+}
