@@ -34,6 +34,10 @@ pub spec fn Finding.shows_only_long_gaps(self, jobs: [Job], min_gap: Int) -> Boo
 
 pub fn Comparison.of(roster: Roster, rules: Rules) -> Comparison {
   claim if succeeds {
+    windows.is_verdict(result.passes_rolling(), roster.jobs, rules)
+  }
+
+  claim if succeeds {
     every finding in result.findings { finding.adds_up(roster.jobs) }
   }
 

@@ -38,3 +38,9 @@ pub spec fn is_in_long_gap(jobs: [Job], min_gap: Int, minute: Int) -> Bool {
 pub spec fn count_rest(jobs: [Job], min_gap: Int, from: Int, to: Int) -> Int {
   range_list(from, to).count(minute => is_in_long_gap(jobs, min_gap, minute))
 }
+
+pub spec fn are_shifted(jobs: [Job], moved: [Job], shift: Int) -> Bool {
+  moved.size == jobs.size and every at, job in jobs {
+    moved[at].start == job.start + shift and moved[at].home == job.home + shift
+  }
+}

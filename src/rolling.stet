@@ -26,7 +26,7 @@ spec fn are_rest(rests: [Span], spans: [Span], min_gap: Int) -> Bool {
 
 // Returns the worst window for each spell of work that breaks a rule, in order of time.
 pub fn find_breaches(periods: Periods, rules: Rules) -> List<Breach> {
-  claim result.is_empty() == every end: Int { day_passes(periods.spans, rules, end) }
+  claim result.is_empty() == windows.all_days_pass(periods.spans, rules)
   claim every breach in result { breach.is_real(periods.spans, rules) }
 
   var breaches = List<Breach>()

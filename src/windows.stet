@@ -1,9 +1,9 @@
 // What it means for a rolling day to keep the rules. None of this runs: the rolling check is proved
 // against it. Gap `at` is the one before the period `spans[at]`, and gap `spans.size` is the time
 // after the last.
-part proofs/gaps, proofs/windows
+part proofs/gaps, proofs/shift, proofs/windows
 
-import ./jobs { Job, count_rest, is_free, is_in_long_gap, is_on_duty }
+import ./jobs { Job, are_shifted, count_rest, is_free, is_in_long_gap, is_on_duty }
 import ./periods { Periods, have_gaps, is_covered }
 import ./rest_rules { Rules }
 import ./spans { Span }
@@ -32,4 +32,39 @@ pub spec fn day_passes(spans: [Span], rules: Rules, end: Int) -> Bool {
   rest = pieces(spans, rules.min_gap, end - 24 * 60, end)
   rest.sum() >= rules.min_rest
     and (is_resting(spans, rules.min_gap, end - 1) or rules.allow_split(rest))
+}
+
+pub spec fn all_days_pass(spans: [Span], rules: Rules) -> Bool {
+  every end: Int { day_passes(spans, rules, end) }
+}
+
+// Whether `passes` is the right verdict on these jobs.
+pub spec fn is_verdict(passes: Bool, jobs: [Job], rules: Rules) -> Bool {
+  any periods: Periods {
+    periods.are_of(jobs) and passes == all_days_pass(periods.spans, rules)
+  }
+}
+
+// Shifting a whole roster by the same number of minutes never changes its verdict.
+pub proof fn shift_keeps_the_verdict(
+  jobs: [Job],
+  moved: [Job],
+  shift: Int,
+  rules: Rules,
+  passes: Bool,
+) {
+  require are_shifted(jobs, moved, shift), is_verdict(passes, jobs, rules)
+  claim not is_verdict(not passes, moved, rules)
+
+  prove every a: Periods {
+    every b: Periods {
+      if a.are_of(jobs) and b.are_of(moved) {
+        all_days_pass(a.spans, rules) == all_days_pass(b.spans, rules)
+      }
+    }
+  } by {
+    periods_follow_jobs(a, b, jobs, moved, shift)
+    moved_days_pass(a.spans, b.spans, shift, rules)
+    moved_days_pass(b.spans, a.spans, -shift, rules)
+  }
 }

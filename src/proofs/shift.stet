@@ -1,0 +1,79 @@
+// Shifted jobs have shifted periods, and those have the same pieces of rest.
+part of windows
+
+spec fn are_moved(a: [Span], b: [Span], shift: Int) -> Bool {
+  a.size == b.size and every at, span in a {
+    b[at].start == span.start + shift and b[at].end == span.end + shift
+  }
+}
+
+// Each minute of `a` is in `b` once it's shifted.
+spec fn moves_into(a: [Span], b: [Span], shift: Int) -> Bool {
+  every minute: Int {
+    if is_covered(a, minute) { is_covered(b, minute + shift) }
+  }
+}
+
+proof fn periods_follow_jobs(a: Periods, b: Periods, jobs: [Job], moved: [Job], shift: Int) {
+  require a.are_of(jobs), b.are_of(moved), are_shifted(jobs, moved, shift)
+  claim are_moved(a.spans, b.spans, shift)
+
+  minutes_follow_jobs(a, b, jobs, moved, shift)
+  minutes_follow_jobs(b, a, moved, jobs, -shift)
+  minutes_decide_spans(a.spans, b.spans, shift)
+}
+
+proof fn minutes_follow_jobs(a: Periods, b: Periods, jobs: [Job], moved: [Job], shift: Int) {
+  require a.are_of(jobs), b.are_of(moved), are_shifted(jobs, moved, shift)
+  claim moves_into(a.spans, b.spans, shift)
+
+  prove every minute: Int {
+    if is_covered(a.spans, minute) { is_covered(b.spans, minute + shift) }
+  } by {
+    prove is_on_duty(moved, minute + shift)
+  }
+}
+
+// There's only one way to cover some minutes with spans that have gaps between them.
+proof fn minutes_decide_spans(a: [Span], b: [Span], shift: Int) {
+  require have_gaps(a), have_gaps(b), moves_into(a, b, shift), moves_into(b, a, -shift)
+  claim are_moved(a, b, shift)
+
+  prove if a.last() is some(last) {
+    is_covered(a, last.end - 1) and is_covered(b, last.end - 1 + shift)
+  }
+
+  prove if b.last() is some(last) {
+    is_covered(b, last.end - 1) and is_covered(a, last.end - 1 - shift)
+  }
+
+  if a.last() is some(last_a) and b.last() is some(last_b) {
+    prove last_b.end == last_a.end + shift
+    prove not is_covered(a, last_a.start - 1) and not is_covered(b, last_b.start - 1)
+    prove not is_covered(b, last_a.start - 1 + shift)
+      and not is_covered(a, last_b.start - 1 - shift)
+    prove last_b.start == last_a.start + shift
+    minutes_decide_spans(a[..a.size - 1], b[..b.size - 1], shift)
+  }
+}
+
+proof fn moved_days_pass(a: [Span], b: [Span], shift: Int, rules: Rules) {
+  require have_gaps(b), are_moved(a, b, shift)
+  claim if all_days_pass(a, rules) { all_days_pass(b, rules) }
+
+  if all_days_pass(a, rules) {
+    prove every at in 0..b.size { day_passes(b, rules, b[at].end) } by {
+      moved_day_passes(a, b, shift, rules, a[at].end)
+    }
+
+    prove every end: Int { day_passes(b, rules, end) } by { every_day_passes(b, rules, end) }
+  }
+}
+
+proof fn moved_day_passes(a: [Span], b: [Span], shift: Int, rules: Rules, end: Int) {
+  require are_moved(a, b, shift), day_passes(a, rules, end)
+  claim day_passes(b, rules, end + shift)
+
+  prove pieces(a, rules.min_gap, end - 1440, end)
+    == pieces(b, rules.min_gap, end + shift - 1440, end + shift)
+}
