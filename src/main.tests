@@ -1,6 +1,9 @@
 // These tests run the real main, and the real C code, on a simulated machine.
 import tasks
 import server/scenarios { CommandResult, run_command, start_command }
+import ./jobs { Job }
+import ./model
+import ./samples { DrawnJob, jobs_of }
 
 const sample: Str = embed "../test/jobs.csv"
 const sample_report: Str = embed "../test/jobs.out"
@@ -41,6 +44,31 @@ test "the exit code is the rolling check's verdict, even if the checks agree" wi
     expect run_command("", input: header).exit_code == 0
     expect run_command("", input: header + "A,2027-01-04T00:00Z,2027-01-04T14:00Z,0").exit_code == 0
     expect run_command("", input: header + "A,2027-01-04T00:00Z,2027-01-04T14:01Z,0").exit_code == 1
+  })
+}
+
+fn csv_row(pilot: Str, job: Job) -> Text {
+  (start, end) = (Moment.from_seconds(job.start * 60), Moment.from_seconds(job.off_ship * 60))
+  "{pilot},{start},{end},{job.home - job.off_ship}\n"
+}
+
+test "lists just the rosters that the two models judge differently" (
+  anns: List<DrawnJob>,
+  bos: List<DrawnJob>,
+) with scenarios {
+  var input = "{header}", differing = List<Text>(), exit_code = 0
+  for (pilot, jobs) in [("Ann", jobs_of(anns)), ("Bo", jobs_of(bos))] {
+    for job in jobs { input.add(csv_row(pilot, job)) }
+    passes_rolling = model.failing_ends(jobs, usual).is_empty()
+    if passes_rolling != model.passes_daily(jobs, usual) { differing.push(pilot) }
+    if not passes_rolling { exit_code = 1 }
+  }
+
+  with_tool(() => {
+    outcome = run_command("", input: input)
+    headings = outcome.stdout.lines().filter(line => line.ends_with("the rolling check"))
+    expect headings.map(line => "{line.cut(':').0}") == differing
+    expect outcome.exit_code == exit_code
   })
 }
 

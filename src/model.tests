@@ -1,4 +1,4 @@
-// A slow model of the new check, written from NOTES.md. It tries a window at every minute, and
+// A slow model of the checks, written from NOTES.md. It tries a window at every minute, and
 // calls none of the program's code.
 import ./jobs { Job }
 import ./rest_rules { Rules }
@@ -37,4 +37,16 @@ pub fn failing_ends(jobs: [Job], rules: Rules) -> List<Int> {
 
 pub fn rest_starts(jobs: [Job], rules: Rules) -> List<Int> {
   all_rests(jobs, rules.min_gap).map(((from, _)) => from)
+}
+
+// The old check, for days in UTC.
+pub fn passes_daily(jobs: [Job], rules: Rules) -> Bool {
+  var duty_by_day = Map<Int, Int>()
+  for minute in first_minute..last_minute {
+    if jobs.any(job => job.start <= minute < job.off_ship) {
+      duty_by_day.increment(minute.floor_div(1440))
+    }
+  }
+
+  duty_by_day.all((_, duty) => 1440 - duty >= rules.min_rest)
 }
