@@ -42,8 +42,6 @@ fn are_apart(spans: [Span]) -> Bool {
   claim result == have_gaps(spans)
 
   for at in 1..spans.size {
-    invariant have_gaps(spans[..min(at, spans.size)])
-
     if spans[at - 1].end >= spans[at].start { return false }
   }
 
@@ -58,14 +56,8 @@ fn are_filled_by(spans: [Span], entries: [Entry]) -> Bool {
 
   var used = 0
   for at, span in spans {
-    invariant 0 <= used <= entries.size
-    invariant every minute: Int {
-      is_credited(entries[..used], minute) == is_covered(spans[..at], minute)
-    }
-
     var reached = span.start
     while reached < span.end {
-      invariant 0 <= used <= entries.size and span.start <= reached <= span.end
       invariant every minute: Int {
         is_credited(entries[..used], minute)
           == (is_covered(spans[..at], minute) or span.start <= minute < reached)

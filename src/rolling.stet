@@ -31,7 +31,6 @@ pub fn find_breaches(periods: Periods, rules: Rules) -> List<Breach> {
 
   var breaches = List<Breach>()
   for at in 0..periods.spans.size {
-    invariant every breach in breaches { breach.is_real(periods.spans, rules) }
     invariant if breaches.is_empty() { windows.pass_before_rests(periods.spans, rules, at) }
 
     if not has_rest_before(periods, at + 1, rules.min_gap) { continue }
@@ -63,9 +62,10 @@ fn judge_day(periods: Periods, last: Size, rules: Rules) -> Breach? {
   faults = rules.faults(rests.map(rest => rest.length()))
 
   spec pieces = windows.pieces(periods.spans, rules.min_gap, window.start, end)
-  prove rests.map(rest => rest.length()) == pieces.filter(piece => piece != 0)
   proof rest_rules.empty_pieces_are_ignored(pieces, 1)
   proof rest_rules.empty_pieces_are_ignored(pieces, rules.max_pieces)
+
+  // The day ends on duty, so all of the rules apply to it.
   prove not is_resting(periods.spans, rules.min_gap, end - 1)
   if faults.is_empty() { none } else { Breach { window, rests, faults } }
 }
@@ -86,18 +86,12 @@ fn rests_in(periods: Periods, window: Span, last: Size, min_gap: Int) -> List<Sp
 
   spans = periods.spans
   first = spans.partition_point(span => span.start <= window.start)
-  prove first <= last + 1
-  proof filter_none(pieces[..first], piece => piece != 0)
   var rests = List<Span>()
   for at in first..last + 1 {
     invariant rests.map(rest => rest.end - rest.start) == pieces[..at].filter(piece => piece != 0)
-    invariant are_rest(rests, spans, min_gap)
 
     if has_rest_before(periods, at, min_gap) {
       start = if at == 0 { window.start } else { max(window.start, spans[at - 1].end) }
-      prove every minute in start..spans[at].start {
-        windows.piece(spans, min_gap, at, minute, minute + 1) > 0
-      }
 
       rests.push(Span { start, end: spans[at].start })
     }

@@ -35,7 +35,6 @@ pub fn Timesheet.of(jobs: [Job]) -> Timesheet {
   in_order = jobs.sorted_by(job => job.start)
   var entries = List<Entry>()
   for at, job in in_order {
-    invariant are_in_turn(entries) and are_from(entries, jobs)
     invariant every minute: Int {
       is_credited(entries, minute) == is_on_duty(in_order[..at], minute)
     }

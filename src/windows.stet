@@ -64,6 +64,8 @@ pub proof fn shift_keeps_the_verdict(
     }
   } by {
     periods_follow_jobs(a, b, jobs, moved, shift)
+
+    // A pass carries over in each direction.
     moved_days_pass(a.spans, b.spans, shift, rules)
     moved_days_pass(b.spans, a.spans, -shift, rules)
   }

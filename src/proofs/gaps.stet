@@ -7,14 +7,11 @@ pub proof fn rest_is_the_long_gaps(periods: Periods, jobs: [Job], min_gap: Int, 
 
   spans = periods.spans
   at = spans.find_where(span => span.end > minute) else spans.size
-  prove is_resting(spans, min_gap, minute) == (piece(spans, min_gap, at, minute, minute + 1) > 0)
   if is_resting(spans, min_gap, minute) {
     from = if at < spans.size { min(minute, spans[at].start - min_gap) } else { minute }
-    prove every other in from..from + min_gap { not is_covered(spans, other) }
     prove is_free(jobs, from, from + min_gap)
-  } else if spans[at].start <= minute {
-    prove is_covered(spans, minute) and is_on_duty(jobs, minute)
-  } else {
+  } else if minute < spans[at].start {
+    // The gap is short, so any `min_gap` minutes in a row reach the duty on one side of it.
     prove is_covered(spans, spans[at].start) and is_on_duty(jobs, spans[at].start)
     prove is_covered(spans, spans[at - 1].end - 1) and is_on_duty(jobs, spans[at - 1].end - 1)
   }

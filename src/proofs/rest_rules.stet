@@ -9,7 +9,6 @@ proof fn any_piece_can_be_last(pieces: [Int], at: Int, count: Int) {
 
   if at < pieces.size - 1 {
     earlier = pieces[..pieces.size - 1]
-    prove pieces.without(at)[..pieces.size - 2] == earlier.without(at)
     any_piece_can_be_last(earlier, at, count)
     if count > 1 { any_piece_can_be_last(earlier, at, count - 1) }
   }
@@ -26,23 +25,12 @@ proof fn order_is_ignored(a: [Int], b: [Int], count: Int) {
   }
 }
 
-proof fn one_more_adds_at_most(pieces: [Int], count: Int, longest: Int) {
-  require longest >= 0, every piece in pieces { piece <= longest }
-  claim most_in(pieces, count) <= most_in(pieces, count - 1) + longest
-
-  if pieces.size > 0 {
-    one_more_adds_at_most(pieces[..pieces.size - 1], count, longest)
-    one_more_adds_at_most(pieces[..pieces.size - 1], count - 1, longest)
-  }
-}
-
 proof fn longest_hold_most(pieces: [Int], count: Int) {
   require count >= 0, pieces.is_sorted(), every piece in pieces { piece >= 0 }
   claim most_in(pieces, count) == pieces[max(pieces.size - count, 0)..].sum()
 
   if count >= 1 and pieces.last() is some(last) {
     longest_hold_most(pieces[..pieces.size - 1], count - 1)
-    one_more_adds_at_most(pieces[..pieces.size - 1], count, last)
   }
 }
 

@@ -18,20 +18,7 @@ proof fn periods_follow_jobs(a: Periods, b: Periods, jobs: [Job], moved: [Job], 
   require a.are_of(jobs), b.are_of(moved), are_shifted(jobs, moved, shift)
   claim are_moved(a.spans, b.spans, shift)
 
-  minutes_follow_jobs(a, b, jobs, moved, shift)
-  minutes_follow_jobs(b, a, moved, jobs, -shift)
   minutes_decide_spans(a.spans, b.spans, shift)
-}
-
-proof fn minutes_follow_jobs(a: Periods, b: Periods, jobs: [Job], moved: [Job], shift: Int) {
-  require a.are_of(jobs), b.are_of(moved), are_shifted(jobs, moved, shift)
-  claim moves_into(a.spans, b.spans, shift)
-
-  prove every minute: Int {
-    if is_covered(a.spans, minute) { is_covered(b.spans, minute + shift) }
-  } by {
-    prove is_on_duty(moved, minute + shift)
-  }
 }
 
 // There's only one way to cover some minutes with spans that have gaps between them.
@@ -48,11 +35,7 @@ proof fn minutes_decide_spans(a: [Span], b: [Span], shift: Int) {
   }
 
   if a.last() is some(last_a) and b.last() is some(last_b) {
-    prove last_b.end == last_a.end + shift
     prove not is_covered(a, last_a.start - 1) and not is_covered(b, last_b.start - 1)
-    prove not is_covered(b, last_a.start - 1 + shift)
-      and not is_covered(a, last_b.start - 1 - shift)
-    prove last_b.start == last_a.start + shift
     minutes_decide_spans(a[..a.size - 1], b[..b.size - 1], shift)
   }
 }

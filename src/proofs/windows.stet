@@ -44,10 +44,7 @@ proof fn working_day_passes(spans: [Span], rules: Rules, end: Int) {
   claim day_passes(spans, rules, end)
   decreases spans[spans.size - 1].end - end
 
-  prove every at in 0..spans.size + 1 { piece(spans, rules.min_gap, at, end - 1, end) == 0 }
-
   if not is_resting(spans, rules.min_gap, end) {
-    prove piece(spans, rules.min_gap, spans.size, end, end + 1) == 0
     working_day_passes(spans, rules, end + 1)
     now = pieces(spans, rules.min_gap, end - 1440, end)
     later = pieces(spans, rules.min_gap, end - 1439, end + 1)
@@ -63,7 +60,6 @@ pub proof fn every_day_passes(spans: [Span], rules: Rules, end: Int) {
   decreases if spans.size > 0 { end - spans[0].start } else { 0 }
 
   if spans.size == 0 or end <= spans[0].start {
-    prove piece(spans, rules.min_gap, 0, end - 1, end) == 1
     prove pieces(spans, rules.min_gap, end - 1440, end)[0] == 1440
   } else if is_resting(spans, rules.min_gap, end - 1) {
     every_day_passes(spans, rules, end - 1)
