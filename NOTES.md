@@ -26,3 +26,17 @@
 6. Every roster that the two checks judge differently is listed.
 
 ## Other rules
+- A roster is all of one pilot's records. Names that differ only in case or spacing are one pilot.
+- Rosters are listed in the order in which their pilots first appear.
+- A roster's clock is the UTC offset of its earliest job. It sets the daily check's midnights and
+  the report's times, even after the clocks change. The rolling verdict doesn't depend on it.
+- Records may come in any order, and may overlap or repeat. A shared minute counts once, for the job
+  that began first. A record that adds no minute to a window isn't shown under it.
+- A gap runs from getting home to the next job's start, and one of just the minimum is rest. It's
+  judged by its whole length, but a window only gets the part that's inside it.
+- The daily check has only the total. It counts every gap as rest, however short.
+- Each spell of work between two rests gives at most one breach. Its window ends with the spell,
+  where the rest is least.
+- "Too many pieces" is only reported if the total is enough.
+- One bad record stops the run, with no verdict on anyone. A blank journey home is bad, and not 0.
+  Times have to be whole minutes, in the years 1 to 9998.
