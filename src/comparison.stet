@@ -32,17 +32,23 @@ pub spec fn Finding.shows_only_long_gaps(self, jobs: [Job], min_gap: Int) -> Boo
   }
 }
 
+pub spec fn Finding.is_real(self, jobs: [Job], rules: Rules) -> Bool {
+  any periods: Periods {
+    periods.are_of(jobs) and @breach.is_real(periods.spans, rules)
+  }
+}
+
 pub fn Comparison.of(roster: Roster, rules: Rules) -> Comparison {
   claim if succeeds {
     windows.is_verdict(result.passes_rolling(), roster.jobs, rules)
   }
 
   claim if succeeds {
-    every finding in result.findings { finding.adds_up(roster.jobs) }
-  }
-
-  claim if succeeds {
-    every finding in result.findings { finding.shows_only_long_gaps(roster.jobs, rules.min_gap) }
+    every finding in result.findings {
+      finding.is_real(roster.jobs, rules)
+        and finding.adds_up(roster.jobs)
+        and finding.shows_only_long_gaps(roster.jobs, rules.min_gap)
+    }
   }
 
   // No pilot passes who, by the records, is short of real rest in any 24 hours.
