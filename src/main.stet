@@ -45,7 +45,9 @@ fn run(options: Options) -> Bool {
     fail Failure.unfinished("the C module's duty periods don't match the records")
   }
 
-  io.with_stdout(print => print(report.render(comparisons, rules, options.all))) catch e {
+  io.with_stdout(
+    print => report.write(comparisons, rules, options.all, piece => print(piece))
+  ) catch e {
     fail Failure.unfinished("the output is incomplete: {e.text()}")
   }
 

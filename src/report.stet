@@ -7,9 +7,16 @@ import ./rest_rules { Fault, Rules }
 import ./spans { Minute, Span, UtcOffset }
 
 // Lists the rosters that the two checks judge differently, or every roster, and then counts them.
-pub fn render(comparisons: [Comparison], rules: Rules, lists_all: Bool) -> Text {
-  listed = comparisons.filter(roster => lists_all or roster.differs())
-  listed.map(roster => roster_text(roster, rules) + "\n").join("") + summary(comparisons)
+// It's passed to `add` in pieces, since it can be many times the size of the records.
+pub fn write<E>(comparisons: [Comparison], rules: Rules, lists_all: Bool, add: fn(Str) fails E) {
+  for roster in comparisons {
+    if not (lists_all or roster.differs()) { continue }
+    add(verdicts_text(roster, rules))
+    for finding in roster.findings { add(finding_text(finding, rules, roster.utc_offset)) }
+    add("\n")
+  }
+
+  add(summary(comparisons))
 }
 
 fn summary(comparisons: [Comparison]) -> Text {
@@ -20,7 +27,7 @@ fn summary(comparisons: [Comparison]) -> Text {
   "{rosters}: {differ} judged differently, {fail_both} failing both, {pass_both} passing both\n"
 }
 
-fn roster_text(roster: Comparison, rules: Rules) -> Text {
+fn verdicts_text(roster: Comparison, rules: Rules) -> Text {
   pilot = printf.replace_control_chars(roster.pilot)
   (daily, rolling) = (verdict(roster.passes_daily()), verdict(roster.passes_rolling()))
   var text = "{pilot}: {daily} the daily check, {rolling} the rolling check\n"
@@ -29,7 +36,6 @@ fn roster_text(roster: Comparison, rules: Rules) -> Text {
     text.add("  Calendar day {date}\n    {fault_text(:too_little_rest(day.rest), rules)}\n")
   }
 
-  for finding in roster.findings { text.add(finding_text(finding, rules, roster.utc_offset)) }
   text
 }
 

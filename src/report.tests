@@ -6,6 +6,12 @@ fn judged(pilot: Str, jobs: [Job]) -> Comparison {
   Comparison.of(Roster { pilot, utc_offset: -210, jobs: numbered }, Rules {})
 }
 
+fn render(comparisons: [Comparison], rules: Rules, lists_all: Bool) -> Text {
+  var text = ""
+  write(comparisons, rules, lists_all, piece => text.add(piece))
+  text
+}
+
 test "a breach accounts for every minute of its window" {
   ann = judged("Ann", [job_between(1200, 1650, journey: 30), job_between(1700, 2100)])
   expect render([ann], Rules {}, false) == """
