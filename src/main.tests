@@ -2,8 +2,10 @@
 import tasks
 import server/scenarios { CommandResult, run_command, start_command }
 import ./jobs { Job }
+import ./legacy { Legacy }
 import ./model
-import ./samples { DrawnJob, jobs_of }
+import ./samples { DrawnJob, jobs_of, minutes }
+import ./spans { Span }
 
 const sample: Str = embed "../test/jobs.csv"
 const sample_report: Str = embed "../test/jobs.out"
@@ -86,6 +88,43 @@ test "bad input gets a message and no verdict" with scenarios {
     expect run_command("jobs.csv --min-rest 1441").exit_code == 2
     expect run_command("jobs.csv --max-pieces 0").exit_code == 2
   })
+}
+
+type Slip = loses_a_period | invents_a_period | starts_late | ends_late | splits_a_period
+
+// The real C module, except that the builder slips on one roster.
+shared type FaultyBuilder { slip: Slip, rosters_before: Int }
+
+FaultyBuilder is Legacy {
+  forward find_short_day
+
+  fn build_periods(edit self, jobs: [Span]) -> List<Span> {
+    periods = Legacy.build_periods(jobs)
+    @rosters_before -= 1
+    if @rosters_before != -1 { return periods }
+
+    Span { start, end } = periods[0]
+    in_place_of_first: List<Span> = match @slip {
+      :loses_a_period => []
+      :invents_a_period => [minutes(start - 9, start - 8), minutes(start, end)]
+      :starts_late => [minutes(start + 1, end)]
+      :ends_late => [minutes(start, end + 1)]
+      :splits_a_period => [minutes(start, start + 1), minutes(start + 1, end)]
+    }
+
+    in_place_of_first + periods[1..]
+  }
+}
+
+test "wrong periods for any roster give exit code 3, and no verdict on anyone" with scenarios {
+  with Legacy = FaultyBuilder { slip: each(Slip.all), rosters_before: each(0..5) } {
+    with_tool(() => {
+      expect run_command("jobs.csv --all") == CommandResult {
+        exit_code: 3,
+        stderr: "pilot-rest: the C module's duty periods don't match the records\n",
+      }
+    })
+  }
 }
 
 // Changes one byte of the sample, or truncates it there.
