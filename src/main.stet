@@ -2,6 +2,7 @@
 import cli
 import io
 import system
+import tasks
 import ./comparison { Comparison }
 import ./records
 import ./report
@@ -60,10 +61,13 @@ fn report_error(exit_code: u8, message: Str) -> u8 {
 
 fn main() -> u8 {
   options = cli.read<Options>("pilot-rest") catch e { return cli.report(e) }
-  all_pass = run(options) catch failure {
+
+  // A call of the C module panics if it crashes, or if a period that it returns has no length.
+  all_pass = tasks.isolated(() => run(options)) catch failure {
     return match failure {
-      :bad_input(message) => report_error(2, message)
-      :unfinished(message) => report_error(3, message)
+      Failure(:bad_input(message)) => report_error(2, message)
+      Failure(:unfinished(message)) => report_error(3, message)
+      tasks.StopReport(stop) => report_error(3, "couldn't finish: {stop}")
     }
   }
 

@@ -1,5 +1,5 @@
 // These tests run the real main, and the real C code, on a simulated machine.
-import tasks
+import sim
 import server/scenarios { CommandResult, run_command, start_command }
 import ./jobs { Job }
 import ./legacy { Legacy }
@@ -123,6 +123,26 @@ test "wrong periods for any roster give exit code 3, and no verdict on anyone" w
         exit_code: 3,
         stderr: "pilot-rest: the C module's duty periods don't match the records\n",
       }
+    })
+  }
+}
+
+// If the C code crashes, or returns a period that's empty or runs backward, its call panics.
+type CrashingBuilder {}
+
+CrashingBuilder is Legacy {
+  forward find_short_day
+
+  fn build_periods(self, _jobs: [Span]) -> List<Span> { panic("the builder crashed") }
+}
+
+test "a builder that crashes gives exit code 3 and no verdict" with scenarios {
+  sim.allow_panics(1)
+  with Legacy = CrashingBuilder {} {
+    with_tool(() => {
+      outcome = run_command("jobs.csv --all")
+      expect (outcome.exit_code, outcome.stdout) == (3, "")
+      expect outcome.stderr.contains("pilot-rest: couldn't finish")
     })
   }
 }
