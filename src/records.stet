@@ -71,9 +71,19 @@ fn read_cell<T: Owned>(reader: csv.Reader, column: Str, parse: fn(Str) -> T fail
   parse(unicode.trim(cell)) catch problem { fail BadRecord { line: reader.line, column, problem } }
 }
 
+// Each run of spaces, of any kind, becomes one plain space.
 fn parse_name(cell: Str) -> Text {
   if cell.is_empty() { fail Problem.blank }
-  cell.replace("\u{a0}", " ").words().list().join(" ")
+  var name = ""
+  for char in cell.chars {
+    if not char.is_space() {
+      name.push_char(char)
+    } else if not name.ends_with(" ") {
+      name.push(' ')
+    }
+  }
+
+  name
 }
 
 // The offset is required, because a night on which the clocks change can't be measured without it.

@@ -22,6 +22,29 @@ test "each pilot's records make one roster, however the name is typed" {
   ]
 }
 
+test "no kind of space splits a roster" {
+  space = each("  ", "\t", "\u{a0}", " \u{2003}", "\u{2009}", "\u{202f}", "\u{3000}")
+  rosters = read_rows([
+    "Ann{space}Lee,1970-01-01T00:00Z,1970-01-01T08:00Z,0",
+    "Ann Lee,1970-01-01T08:00Z,1970-01-01T16:00Z,0",
+  ])
+  expect rosters.map(roster => roster.pilot) == ["Ann Lee"]
+}
+
+test "a record's line is the one that it begins on, after blank lines and cells of several" {
+  times = "1970-01-01T00:00Z,1970-01-01T01:00Z,0"
+  lines = [
+    "pilot,start,end,journey_home,note",
+    "",
+    "A,{times},\"fog,",
+    "then ice\"",
+    "",
+    "A,{times},",
+  ]
+  text = "{each("", "\u{feff}")}{lines.join(each("\n", "\r\n"))}"
+  expect read_rosters(text)[0].jobs.map(job => job.line) == [3, 6]
+}
+
 test "a job across a clock change has its real length" {
   job = read_rows(["Ann,2027-10-31T01:00+02:00,2027-10-31T04:00+01:00,0"])[0].jobs[0]
   expect job.off_ship - job.start == 240
