@@ -62,7 +62,8 @@ test "lists just the rosters that the two models judge differently" (
   for (pilot, jobs) in [("Ann", jobs_of(anns)), ("Bo", jobs_of(bos))] {
     for job in jobs { input.add(csv_row(pilot, job)) }
     passes_rolling = model.failing_ends(jobs, usual).is_empty()
-    if passes_rolling != model.passes_daily(jobs, usual) { differing.push(pilot) }
+    passes_daily = model.first_short_day(jobs, usual, 0) is none
+    if passes_rolling != passes_daily { differing.push(pilot) }
     if not passes_rolling { exit_code = 1 }
   }
 

@@ -3,12 +3,17 @@
 import ./jobs { Job }
 import ./rest_rules { Rules }
 
-// These leave over a day to spare around any generated roster.
-const first_minute = -4000
-const last_minute = 4500
+// The first and last minutes to look at, which leave over a day and a rest to spare at each end.
+fn extent(jobs: [Job], min_gap: Int) -> (Int, Int) {
+  spare = 1800 + min_gap
+  first_start = jobs.map(job => Int(job.start)).min() else 0
+  last_home = jobs.map(job => Int(job.home)).max() else 0
+  (first_start - spare, last_home + spare)
+}
 
 // Returns the start and end of each unbroken time off duty that's long enough to be rest.
-fn all_rests(jobs: [Job], min_gap: Int) -> List<(Int, Int)> {
+pub fn all_rests(jobs: [Job], min_gap: Int) -> List<(Int, Int)> {
+  (first_minute, last_minute) = extent(jobs, min_gap)
   var rests = List<(Int, Int)>(), free_since = first_minute
   for minute in first_minute..=last_minute {
     if minute == last_minute or jobs.any(job => job.start <= minute < job.home) {
@@ -23,6 +28,7 @@ fn all_rests(jobs: [Job], min_gap: Int) -> List<(Int, Int)> {
 // Returns the end of each window that breaks a rule.
 pub fn failing_ends(jobs: [Job], rules: Rules) -> List<Int> {
   rests = all_rests(jobs, rules.min_gap)
+  (first_minute, last_minute) = extent(jobs, rules.min_gap)
   var ends = List<Int>()
   for end in first_minute + 1440..=last_minute {
     pieces = rests.map(((from, to)) => max(min(to, end) - max(from, end - 1440), 0)).sorted()
@@ -39,14 +45,19 @@ pub fn rest_starts(jobs: [Job], rules: Rules) -> List<Int> {
   all_rests(jobs, rules.min_gap).map(((from, _)) => from)
 }
 
-// The old check, for days in UTC.
-pub fn passes_daily(jobs: [Job], rules: Rules) -> Bool {
+// The old check. Returns the midnight that begins the first day to fail it, and that day's rest.
+pub fn first_short_day(jobs: [Job], rules: Rules, utc_offset: Int) -> (Int, Int)? {
+  (first_minute, last_minute) = extent(jobs, 0)
   var duty_by_day = Map<Int, Int>()
   for minute in first_minute..last_minute {
     if jobs.any(job => job.start <= minute < job.off_ship) {
-      duty_by_day.increment(minute.floor_div(1440))
+      duty_by_day.increment((minute + utc_offset).floor_div(1440))
     }
   }
 
-  duty_by_day.all((_, duty) => 1440 - duty >= rules.min_rest)
+  for day, duty in duty_by_day {
+    if 1440 - duty < rules.min_rest { return (day * 1440 - utc_offset, 1440 - duty) }
+  }
+
+  none
 }

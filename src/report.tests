@@ -1,5 +1,6 @@
 import ./jobs { Job, Roster }
-import ./samples { job_between }
+import ./model_report { expected_report }
+import ./samples { DrawnJob, DrawnRules, job_between, jobs_of, rules_of }
 
 fn judged(pilot: Str, jobs: [Job]) -> Comparison {
   numbered = List.filled_by(jobs.size, at => Job { ..jobs[at], line: at + 2 })
@@ -42,6 +43,16 @@ test "rosters that the checks agree on are only listed on request" {
     "    Too little rest: 450 min, where 600 are required",
   ]
   expect lines.has("Cy: passes the daily check, passes the rolling check")
+}
+
+test "every window, line number, time and total is the model's" (
+  drawn: List<DrawnJob>,
+  limits: DrawnRules,
+  utc_offset: UtcOffset,
+) {
+  (roster, rules) = (Roster { pilot: "Ann", utc_offset, jobs: jobs_of(drawn) }, rules_of(limits))
+  expect render([Comparison.of(roster, rules)], rules, true)
+    == expected_report([roster], rules, true)
 }
 
 test "a name can't send commands to the terminal" {

@@ -1,0 +1,138 @@
+// The report that a user should read, worked out from the records a minute at a time. Like
+// model.tests, it calls none of the program's code.
+import ./jobs { Job, Roster }
+import ./model
+import ./rest_rules { Rules }
+
+data Row { label: Text, minutes: Int, note: Text = "" }
+
+pub fn expected_report(rosters: [Roster], rules: Rules, lists_all: Bool) -> Text {
+  var text = "", by_checks_passed = [0, 0, 0]
+  for roster in rosters {
+    daily = short_day_text(roster, rules)
+    rolling = breaches_text(roster, rules)
+    checks_passed = Int(daily.is_empty()) + Int(rolling.is_empty())
+    by_checks_passed[checks_passed] += 1
+    if lists_all or checks_passed == 1 {
+      text.add("{roster.pilot}: {verdict(daily)} the daily check, ")
+      text.add("{verdict(rolling)} the rolling check\n{daily}{rolling}\n")
+    }
+  }
+
+  [neither, one, both] = by_checks_passed
+  text.add(if rosters.size == 1 { "1 roster" } else { "{rosters.size} rosters" })
+  text + ": {one} judged differently, {neither} failing both, {both} passing both\n"
+}
+
+fn verdict(complaints: Str) -> Text {
+  if complaints.is_empty() { "passes" } else { "fails" }
+}
+
+fn short_day_text(roster: Roster, rules: Rules) -> Text {
+  (midnight, rest) = model.first_short_day(roster.jobs, rules, roster.utc_offset) else return ""
+  date = local_time(midnight, roster.utc_offset).replace(" 00:00", "")
+  "  Calendar day {date} ({clock_name(roster.utc_offset)})\n"
+    + "    Too little rest: {rest} min, where {rules.min_rest} are required\n"
+}
+
+fn breaches_text(roster: Roster, rules: Rules) -> Text {
+  all_rests = model.all_rests(roster.jobs, rules.min_gap)
+  var text = ""
+  for (end, _) in all_rests[1..] {
+    rests = all_rests
+      .map(((from, to)) => (max(from, end - 1440), min(to, end)))
+      .filter(((from, to)) => from < to)
+    faults = faults_text(rests.map(((from, to)) => to - from).sorted(), rules)
+    if faults.is_empty() { continue }
+
+    window = local_span(end - 1440, end, roster.utc_offset)
+    text.add("  Window {window} ({clock_name(roster.utc_offset)})\n{faults}")
+    text.add(table_text(window_rows(roster, end, rests)))
+  }
+
+  text
+}
+
+// The pieces are in order of length, with the longest last.
+fn faults_text(pieces: [Int], rules: Rules) -> Text {
+  Rules { min_rest, min_unbroken, max_pieces, .. } = rules
+  (total, longest, held) = (pieces.sum(), pieces.last() else 0, pieces.last_items(max_pieces).sum())
+  var text = ""
+  if total < min_rest {
+    text.add("    Too little rest: {total} min, where {min_rest} are required\n")
+  }
+
+  if longest < min_unbroken {
+    text.add("    Longest rest too short: {longest} min, where {min_unbroken} are required\n")
+  }
+
+  if total >= min_rest and held < min_rest {
+    text.add("    Too many pieces: {held} min in the longest {max_pieces}, ")
+    text.add("where {min_rest} are required\n")
+  }
+
+  text
+}
+
+fn window_rows(roster: Roster, end: Int, rests: [(Int, Int)]) -> List<Row> {
+  first_begun_first = roster.jobs.sorted_by(job => (job.start, job.line))
+  var duty_by_line = Map<Int, List<Int>>(), duty = 0, rest = 0, in_short_gaps = 0
+  for minute in end - 1440..end {
+    if first_begun_first.first_where(job => job.start <= minute < job.home) is some(credited) {
+      duty_by_line.get_or_insert(credited.line, []).push(minute)
+      duty += 1
+    } else if rests.any(((from, to)) => from <= minute < to) {
+      rest += 1
+    } else {
+      in_short_gaps += 1
+    }
+  }
+
+  var rows = List<Row>()
+  for line, minutes in duty_by_line {
+    note = local_span(minutes[0], minutes[minutes.size - 1] + 1, roster.utc_offset)
+    rows.push(Row { label: "line {line}", minutes: minutes.size, note })
+  }
+
+  rows.push(Row { label: "all duty", minutes: duty })
+  for at, (from, to) in rests {
+    note = local_span(from, to, roster.utc_offset)
+    rows.push(Row { label: "rest {at + 1}", minutes: to - from, note })
+  }
+
+  pieces = if rests.size == 1 { "1 piece" } else { "{rests.size} pieces" }
+  rows.push(Row { label: "all rest", minutes: rest, note: "in {pieces}" })
+  if in_short_gaps > 0 {
+    rows.push(Row { label: "short gaps", minutes: in_short_gaps })
+  }
+
+  rows
+}
+
+fn table_text(rows: [Row]) -> Text {
+  label_width = rows.map(row => row.label.size).max() else 0
+  number_width = rows.map(row => "{row.minutes}".size).max() else 0
+  var text = ""
+  for row in rows {
+    number = "{row.minutes}".pad_start(number_width)
+    text.add("    {row.label.pad_end(label_width)}  {number}  {row.note}".trim_end())
+    text.add("\n")
+  }
+
+  text
+}
+
+fn local_span(from: Int, to: Int, utc_offset: Int) -> Text {
+  "{local_time(from, utc_offset)} to {local_time(to, utc_offset)}"
+}
+
+pub fn local_time(minute: Int, utc_offset: Int) -> Text {
+  "{Moment.from_seconds((minute + utc_offset) * 60)}".first_bytes(16).replace("T", " ")
+}
+
+fn clock_name(utc_offset: Int) -> Text { "UTC{offset_text(utc_offset)}" }
+
+pub fn offset_text(utc_offset: Int) -> Text {
+  sign = if utc_offset < 0 { "-" } else { "+" }
+  "{sign}{(utc_offset.abs() / 60).zero_pad(2)}:{(utc_offset.abs() % 60).zero_pad(2)}"
+}
