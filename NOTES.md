@@ -29,9 +29,11 @@
 - A roster is all of one pilot's records. Names that differ only in case or spacing are one pilot.
 - Rosters are listed in the order in which their pilots first appear.
 - A roster's clock is the UTC offset of its earliest job. It sets the daily check's midnights and
-  the report's times, even after the clocks change. The rolling verdict doesn't depend on it.
+  the report's times, even after the clocks change. The rolling verdict doesn't depend on it. The
+  pilot's name is spelled as in that job. Of jobs that tie for earliest, the lowest offset wins.
 - Records may come in any order, and may overlap or repeat. A shared minute counts once, for the job
-  that began first. A record that adds no minute to a window isn't shown under it.
+  that began first, or in a tie for the earlier line. A record that adds no minute to a window isn't
+  shown under it.
 - A gap runs from getting home to the next job's start, and one of just the minimum is rest. It's
   judged by its whole length, but a window only gets the part that's inside it.
 - The daily check has only the total. It counts every gap as rest, however short.

@@ -1,11 +1,12 @@
 // These tests run the real main, and the real C code, on a simulated machine.
 import sim
 import server/scenarios { CommandResult, run_command, start_command }
-import ./jobs { Job }
+import ./jobs { Job, Roster }
 import ./legacy { Legacy }
 import ./model
-import ./samples { DrawnJob, jobs_of, minutes }
-import ./spans { Span }
+import ./model_report { expected_report, local_time, offset_text }
+import ./samples { DrawnJob, DrawnRules, jobs_of, minutes, rules_of, shifted }
+import ./spans { Span, UtcOffset }
 
 const sample: Str = embed "../test/jobs.csv"
 const sample_report: Str = embed "../test/jobs.out"
@@ -73,6 +74,73 @@ test "lists just the rosters that the two models judge differently" (
     expect headings.map(line => "{line.cut(':').0}") == differing
     expect outcome.exit_code == exit_code
   })
+}
+
+type Pilot = ann | bo | cy
+type Spelling = plain | capitals | padded
+
+// Whose a record is, and how it's written.
+data Writing { pilot: Pilot, spelling: Spelling, start_offset: UtcOffset, end_offset: UtcOffset }
+
+fn Writing.name(self) -> Text {
+  name = "{@pilot.name} lee"
+  if @spelling is :capitals { name.upper_ascii() } else { name }
+}
+
+fn Writing.row(self, job: Job) -> Text {
+  name = if @spelling is :padded { " {@name().replace(" ", "  ")} " } else { @name() }
+  start = "{local_time(job.start, @start_offset)}{offset_text(@start_offset)}"
+  end = "{local_time(job.off_ship, @end_offset)}{offset_text(@end_offset)}"
+  "{name},{start},{end},{job.home - job.off_ship}\n"
+}
+
+fn expected_rosters(rows: [(Writing, Job)]) -> List<Roster> {
+  var pilots = List<Pilot>()
+  for (writing, _) in rows { pilots.push_unique(writing.pilot) }
+  pilots.map(pilot => {
+    own = rows.filter(((writing, _)) => writing.pilot == pilot)
+    (earliest, _) = own.sorted_by(((writing, job)) => (job.start, writing.start_offset))[0]
+    Roster {
+      pilot: earliest.name(),
+      utc_offset: earliest.start_offset,
+      jobs: own.map(row => row.1),
+    }
+  })
+}
+
+// Gives the command these rows and options, and expects all that it prints to be the model's.
+fn expect_models_report(rows: [(Writing, Job)], rules: Rules, lists_all: Bool) {
+  rosters = expected_rosters(rows)
+  stdout = expected_report(rosters, rules, lists_all)
+  all_pass = stdout.contains(" 0 judged differently, 0 failing both")
+
+  input = header + rows.map(((writing, job)) => writing.row(job)).join("")
+  options = "--min-rest {rules.min_rest} --min-unbroken {rules.min_unbroken}"
+    + " --max-pieces {rules.max_pieces} --min-gap {rules.min_gap}"
+    + (if lists_all { " --all" } else { "" })
+  with_tool(() => {
+    expect run_command(options, input: input)
+      == CommandResult { exit_code: if all_pass { 0 } else { 1 }, stdout }
+  })
+}
+
+// Where in the calendar a generated roster lies.
+table Era   | minute: Int {
+  year_1    | -1_035_586_080  // 0001-01-06
+  epoch     | 0
+  leap_day  | 30_589_920     // 2028-02-29
+  year_9998 | 4_222_838_880  // 9998-12-27
+}
+
+test "mixed records get the model's report, on any clocks and with any options" (
+  drawn: List<(Writing, DrawnJob)>,
+  era: Era,
+  limits: DrawnRules,
+  lists_all: Bool,
+) with scenarios {
+  jobs = shifted(jobs_of(drawn.map(row => row.1)), era.minute)
+  rows = List.filled_by(drawn.size, at => (drawn[at].0, jobs[at]))
+  expect_models_report(rows, rules_of(limits), lists_all)
 }
 
 fn refused(message: Str) -> CommandResult {

@@ -1,7 +1,7 @@
 import ./jobs { Job }
 import ./legacy { Legacy }
 import ./model
-import ./samples { DrawnJob, DrawnRules, job_between, jobs_of, minutes, rules_of }
+import ./samples { DrawnJob, DrawnRules, job_between, jobs_of, minutes, rules_of, shifted }
 import ./spans { UtcOffset }
 
 fn breaches_of(jobs: [Job], rules: Rules = Rules {}) -> List<Breach> {
@@ -64,9 +64,8 @@ test "a shift moves the breaches and changes nothing else" (
   shift: i32,
 ) {
   (jobs, rules) = (jobs_of(drawn), rules_of(limits))
-  shifted =
-    jobs.map(job => job_between(job.start + shift, job.off_ship + shift, job.home - job.off_ship))
-  expect breaches_of(shifted, rules).map(breach => (Int(breach.window.end), breach.faults))
+  expect breaches_of(shifted(jobs, shift), rules)
+      .map(breach => (Int(breach.window.end), breach.faults))
     == breaches_of(jobs, rules).map(breach => (breach.window.end + shift, breach.faults))
 }
 

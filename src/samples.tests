@@ -9,6 +9,12 @@ pub fn job_between(start: Int, off_ship: Int, journey: Int = 0) -> Job {
   Job { line: 0, start, off_ship, home: off_ship + journey }
 }
 
+pub fn shifted(jobs: [Job], shift: Int) -> List<Job> {
+  jobs.map(job => {
+    Job { ..job, start: job.start + shift, off_ship: job.off_ship + shift, home: job.home + shift }
+  })
+}
+
 pub type StartHour = Int where -36 <= it <= 36
 pub type Hours = Int where 1 <= it <= 9
 pub type HalfHours = Int where 0 <= it <= 3
