@@ -1,11 +1,14 @@
 // These tests run the real main, and the real C code, on a simulated machine.
+import random
 import sim
 import server/scenarios { CommandResult, run_command, start_command }
 import ./jobs { Job, Roster }
 import ./legacy { Legacy }
 import ./model
 import ./model_report { expected_report, local_time, offset_text }
-import ./samples { DrawnJob, DrawnRules, jobs_of, minutes, rules_of, shifted }
+import ./samples {
+  DrawnJob, DrawnRules, jobs_of, likely_rules, minutes, month_of_jobs, rules_of, shifted,
+}
 import ./spans { Span, UtcOffset }
 
 const sample: Str = embed "../test/jobs.csv"
@@ -141,6 +144,24 @@ test "mixed records get the model's report, on any clocks and with any options" 
   jobs = shifted(jobs_of(drawn.map(row => row.1)), era.minute)
   rows = List.filled_by(drawn.size, at => (drawn[at].0, jobs[at]))
   expect_models_report(rows, rules_of(limits), lists_all)
+}
+
+test "a month of mixed records gets the model's report" (seed: u64) with scenarios {
+  set_time_limit(120s)
+  var rng = random.new(seed), rows = List<(Writing, Job)>()
+  for pilot in [Pilot.ann, :bo] {
+    winter = rng.between(-48, 52) * 15
+    for job in month_of_jobs(edit rng) {
+      // The clocks go forward at minute 0.
+      start_offset = winter + 60 * Int(job.start >= 0)
+      end_offset = winter + 60 * Int(job.off_ship >= 0)
+      rows.push((Writing { pilot, spelling: :plain, start_offset, end_offset }, job))
+    }
+  }
+
+  rng.shuffle(edit rows)
+  for at in 0..rows.size { rows[at].1.line = at + 2 }
+  expect_models_report(rows, likely_rules(edit rng), rng.chance(0.5))
 }
 
 fn refused(message: Str) -> CommandResult {

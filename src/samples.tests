@@ -1,4 +1,5 @@
 // Helpers that the tests of several modules share.
+import random
 import ./jobs { Job }
 import ./rest_rules { Rules }
 import ./spans { Span }
@@ -44,5 +45,32 @@ pub fn rules_of(drawn: DrawnRules) -> Rules {
     min_unbroken: drawn.unbroken * 60,
     max_pieces: drawn.pieces,
     min_gap: max(drawn.gap * 60, 1),
+  }
+}
+
+// A month of jobs, in no order. Nearly all keep to the same 14 hours of each day, so the verdict
+// turns on the odd call-out, which may come after weeks without a breach.
+pub fn month_of_jobs(edit rng: random.Rng) -> List<Job> {
+  first_morning = rng.between(-30 * 1440, 0)
+  var jobs = List<Job>()
+  for day in 0..31 {
+    for _ in 0..rng.below(4) {
+      is_call_out = rng.below(15) == 0
+      start = first_morning + day * 1440 + rng.below(if is_call_out { 1440 } else { 360 })
+      jobs.push(job_between(start, start + rng.between(200, 440), journey: rng.below(40)))
+    }
+  }
+
+  rng.shuffle(edit jobs)
+  jobs
+}
+
+// Rules around the usual ones, and not just in whole hours.
+pub fn likely_rules(edit rng: random.Rng) -> Rules {
+  Rules {
+    min_rest: rng.between(540, 840),
+    min_unbroken: rng.between(300, 540),
+    max_pieces: rng.between(1, 3),
+    min_gap: rng.between(1, 120),
   }
 }
