@@ -1,7 +1,7 @@
 // Judges a roster by both checks.
 import ./jobs { Job, Roster, count_duty, count_rest, is_in_long_gap }
 import ./legacy { Legacy, ShortDay }
-import ./periods { Periods }
+import ./periods { Periods, have_gaps, is_covered }
 import ./rest_rules { Rules }
 import ./rolling { Breach }
 import ./spans { UtcOffset }
@@ -32,6 +32,15 @@ pub spec fn Finding.shows_only_long_gaps(self, jobs: [Job], min_gap: Int) -> Boo
   }
 }
 
+// Its rests are the window's minutes in long gaps, with one rest for each unbroken run of them.
+pub spec fn Finding.shows_all_its_rest(self, jobs: [Job], min_gap: Int) -> Bool {
+  Breach { window, rests, .. } = @breach
+  have_gaps(rests) and every minute: Int {
+    is_covered(rests, minute)
+      == (window.start <= minute < window.end and is_in_long_gap(jobs, min_gap, minute))
+  }
+}
+
 pub spec fn Finding.is_real(self, jobs: [Job], rules: Rules) -> Bool {
   any periods: Periods {
     periods.are_of(jobs) and @breach.is_real(periods.spans, rules)
@@ -48,6 +57,7 @@ pub fn Comparison.of(roster: Roster, rules: Rules) -> Comparison {
       finding.is_real(roster.jobs, rules)
         and finding.adds_up(roster.jobs)
         and finding.shows_only_long_gaps(roster.jobs, rules.min_gap)
+        and finding.shows_all_its_rest(roster.jobs, rules.min_gap)
     }
   }
 

@@ -3,7 +3,7 @@
 // It only has to try the days that end just as a rest begins. Until then the pilot gains no rest,
 // so each window has no more than the one before. And from then on, each window gains a minute at
 // its end for any that it loses at its start.
-import ./periods { Periods }
+import ./periods { Periods, have_gaps, is_covered }
 import ./rest_rules { Fault, Rules }
 import ./spans { Span, minutes_per_day }
 import ./windows { day_passes, is_resting }
@@ -11,17 +11,27 @@ import ./windows { day_passes, is_resting }
 // A rolling day that breaks the rules, with the parts of it that count as rest.
 pub data Breach { window: Span, rests: List<Span>, faults: List<Fault> }
 
-// The window is a day that breaks the rules, and all that it shows as rest is rest.
+// The window is a day that breaks the rules, and it shows all of that day's rest and nothing else.
 pub spec fn Breach.is_real(self, spans: [Span], rules: Rules) -> Bool {
   @window.end - @window.start == 24 * 60
     and not day_passes(spans, rules, @window.end)
     and are_rest(@rests, spans, rules.min_gap)
+    and are_all_the_rest(@rests, @window, spans, rules.min_gap)
 }
 
 spec fn are_rest(rests: [Span], spans: [Span], min_gap: Int) -> Bool {
   every rest in rests {
     every minute in rest.start..rest.end { is_resting(spans, min_gap, minute) }
   }
+}
+
+// None of the window's rest is left out, shown twice or split in two.
+spec fn are_all_the_rest(rests: [Span], window: Span, spans: [Span], min_gap: Int) -> Bool {
+  have_gaps(rests)
+    and every rest in rests { window.start <= rest.start and rest.end <= window.end }
+    and every minute in window.start..window.end {
+      if is_resting(spans, min_gap, minute) { is_covered(rests, minute) }
+    }
 }
 
 // Returns the worst window for each spell of work that breaks a rule, in order of time.
@@ -83,12 +93,23 @@ fn rests_in(periods: Periods, window: Span, last: Size, min_gap: Int) -> List<Sp
   spec pieces = windows.pieces(periods.spans, min_gap, window.start, window.end)
   claim result.map(rest => rest.end - rest.start) == pieces.filter(piece => piece != 0)
   claim are_rest(result, periods.spans, min_gap)
+  claim are_all_the_rest(result, window, periods.spans, min_gap)
 
   spans = periods.spans
   first = spans.partition_point(span => span.start <= window.start)
   var rests = List<Span>()
   for at in first..last + 1 {
     invariant rests.map(rest => rest.end - rest.start) == pieces[..at].filter(piece => piece != 0)
+    invariant have_gaps(rests)
+    invariant every rest in rests {
+      at > 0 and window.start <= rest.start and rest.end <= spans[at - 1].start
+    }
+
+    invariant if at > 0 {
+      every minute in window.start..spans[at - 1].end {
+        if is_resting(spans, min_gap, minute) { is_covered(rests, minute) }
+      }
+    }
 
     if has_rest_before(periods, at, min_gap) {
       start = if at == 0 { window.start } else { max(window.start, spans[at - 1].end) }
