@@ -41,6 +41,14 @@ pub spec fn Finding.shows_all_its_rest(self, jobs: [Job], min_gap: Int) -> Bool 
   }
 }
 
+// It names just the rules that its rests break, and their total is the one that the records give.
+pub spec fn Finding.names_its_faults(self, jobs: [Job], rules: Rules) -> Bool {
+  Breach { window, rests, faults } = @breach
+  pieces = rests.map(rest => rest.end - rest.start)
+  rules.are_the_faults(faults, pieces)
+    and pieces.sum() == count_rest(jobs, rules.min_gap, window.start, window.end)
+}
+
 pub spec fn Finding.is_real(self, jobs: [Job], rules: Rules) -> Bool {
   any periods: Periods {
     periods.are_of(jobs) and @breach.is_real(periods.spans, rules)
@@ -58,6 +66,7 @@ pub fn Comparison.of(roster: Roster, rules: Rules) -> Comparison {
         and finding.adds_up(roster.jobs)
         and finding.shows_only_long_gaps(roster.jobs, rules.min_gap)
         and finding.shows_all_its_rest(roster.jobs, rules.min_gap)
+        and finding.names_its_faults(roster.jobs, rules)
     }
   }
 
@@ -87,7 +96,12 @@ pub fn Comparison.of(roster: Roster, rules: Rules) -> Comparison {
       count_rest(roster.jobs, rules.min_gap, end - 24 * 60, end) >= rules.min_rest
     }
   } by {
-    windows.passing_day_has_its_rest(periods, roster.jobs, rules, end)
+    windows.pieces_add_up(periods, roster.jobs, rules.min_gap, end - 24 * 60, end)
+  }
+
+  prove every finding in findings { finding.names_its_faults(roster.jobs, rules) } by {
+    window = finding.breach.window
+    windows.pieces_add_up(periods, roster.jobs, rules.min_gap, window.start, window.end)
   }
 
   Comparison { pilot: roster.pilot, utc_offset: roster.utc_offset, short_day, findings }

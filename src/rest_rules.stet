@@ -31,13 +31,37 @@ pub spec fn Rules.allow_split(self, pieces: [Int]) -> Bool {
   most_in(pieces, 1) >= @min_unbroken and most_in(pieces, @max_pieces) >= @min_rest
 }
 
+// The pieces break this rule, and the fault has the right minutes.
+pub spec fn Rules.is_fault(self, fault: Fault, pieces: [Int]) -> Bool {
+  match fault {
+    :too_little_rest(total) => total == pieces.sum() and total < @min_rest
+    :no_long_rest(longest) => is_longest(longest, pieces) and longest < @min_unbroken
+    :too_many_pieces(held) =>
+      held == most_in(pieces, @max_pieces) and held < @min_rest <= pieces.sum()
+  }
+}
+
+spec fn is_longest(length: Int, pieces: [Int]) -> Bool {
+  if pieces.size == 0 {
+    length == 0
+  } else {
+    pieces.has(length) and every piece in pieces { piece <= length }
+  }
+}
+
+pub spec fn Rules.are_the_faults(self, faults: [Fault], pieces: [Int]) -> Bool {
+  every fault: Fault { faults.has(fault) == @is_fault(fault, pieces) }
+}
+
 // `pieces` has the length of each rest. More pieces than the limit are no fault, so long as the
 // required rest can be made up without them.
 pub fn Rules.faults(self, pieces: [Size]) -> List<Fault> {
   claim result.is_empty() == (pieces.sum() >= @min_rest and @allow_split(pieces))
+  claim @are_the_faults(result, pieces)
 
   total = pieces.sum()
   longest = sum_of_longest(pieces, 1)
+  proof one_piece_is_the_longest(pieces)
   in_allowed_pieces = sum_of_longest(pieces, @max_pieces)
 
   var faults = List<Fault>()

@@ -11,12 +11,15 @@ import ./windows { day_passes, is_resting }
 // A rolling day that breaks the rules, with the parts of it that count as rest.
 pub data Breach { window: Span, rests: List<Span>, faults: List<Fault> }
 
-// The window is a day that breaks the rules, and it shows all of that day's rest and nothing else.
+// The window is a day that breaks the rules. It shows just that day's rest, and just its faults.
 pub spec fn Breach.is_real(self, spans: [Span], rules: Rules) -> Bool {
   @window.end - @window.start == 24 * 60
     and not day_passes(spans, rules, @window.end)
     and are_rest(@rests, spans, rules.min_gap)
     and are_all_the_rest(@rests, @window, spans, rules.min_gap)
+    and rules.are_the_faults(@faults, @rests.map(rest => rest.end - rest.start))
+    and @rests.map(rest => rest.end - rest.start).sum()
+      == windows.pieces(spans, rules.min_gap, @window.start, @window.end).sum()
 }
 
 spec fn are_rest(rests: [Span], spans: [Span], min_gap: Int) -> Bool {

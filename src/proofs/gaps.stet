@@ -17,14 +17,14 @@ pub proof fn rest_is_the_long_gaps(periods: Periods, jobs: [Job], min_gap: Int, 
   }
 }
 
-pub proof fn passing_day_has_its_rest(periods: Periods, jobs: [Job], rules: Rules, end: Int) {
-  require periods.are_of(jobs), day_passes(periods.spans, rules, end)
-  claim count_rest(jobs, rules.min_gap, end - 24 * 60, end) >= rules.min_rest
+pub proof fn pieces_add_up(periods: Periods, jobs: [Job], min_gap: Int, from: Int, to: Int) {
+  require periods.are_of(jobs), min_gap >= 1, from <= to
+  claim pieces(periods.spans, min_gap, from, to).sum() == count_rest(jobs, min_gap, from, to)
 
-  pieces_count_the_rest(periods.spans, rules.min_gap, end - 1440, end)
-  prove every minute in end - 1440..end {
-    is_resting(periods.spans, rules.min_gap, minute) == is_in_long_gap(jobs, rules.min_gap, minute)
+  pieces_count_the_rest(periods.spans, min_gap, from, to)
+  prove every minute in from..to {
+    is_resting(periods.spans, min_gap, minute) == is_in_long_gap(jobs, min_gap, minute)
   } by {
-    rest_is_the_long_gaps(periods, jobs, rules.min_gap, minute)
+    rest_is_the_long_gaps(periods, jobs, min_gap, minute)
   }
 }

@@ -34,6 +34,13 @@ proof fn longest_hold_most(pieces: [Int], count: Int) {
   }
 }
 
+proof fn one_piece_is_the_longest(pieces: [Int]) {
+  require every piece in pieces { piece >= 0 }
+  claim is_longest(most_in(pieces, 1), pieces)
+
+  if pieces.size > 0 { one_piece_is_the_longest(pieces[..pieces.size - 1]) }
+}
+
 pub proof fn longer_pieces_hold_more(shorter: [Int], longer: [Int], count: Int) {
   require shorter.size == longer.size, every at, piece in shorter { piece <= longer[at] }
   claim most_in(shorter, count) <= most_in(longer, count) and shorter.sum() <= longer.sum()
