@@ -70,6 +70,17 @@ pub fn Comparison.of(roster: Roster, rules: Rules) -> Comparison {
     }
   }
 
+  claim if succeeds {
+    any periods: Periods {
+      periods.are_of(roster.jobs)
+        and rolling.are_one_for_each_bad_spell(
+          result.findings.map(finding => finding.breach),
+          periods.spans,
+          rules,
+        )
+    }
+  }
+
   // No pilot passes who, by the records, is short of real rest in any 24 hours.
   claim if succeeds and result.passes_rolling() {
     every end: Int {
@@ -82,7 +93,9 @@ pub fn Comparison.of(roster: Roster, rules: Rules) -> Comparison {
 
   periods = Periods.build(roster.jobs)
   sheet = Timesheet.of(roster.jobs)
-  findings = rolling.find_breaches(periods, rules).map(breach => with_duty(breach, sheet))
+  breaches = rolling.find_breaches(periods, rules)
+  findings = breaches.map(breach => with_duty(breach, sheet))
+  prove findings.map(finding => finding.breach) == breaches
 
   prove every minute: Int {
     windows.is_resting(periods.spans, rules.min_gap, minute)

@@ -6,7 +6,7 @@
 import ./periods { Periods, have_gaps, is_covered }
 import ./rest_rules { Fault, Rules }
 import ./spans { Span, minutes_per_day }
-import ./windows { day_passes, is_resting }
+import ./windows { day_passes, is_resting, spell_lasts }
 
 // A rolling day that breaks the rules, with the parts of it that count as rest.
 pub data Breach { window: Span, rests: List<Span>, faults: List<Fault> }
@@ -37,16 +37,50 @@ spec fn are_all_the_rest(rests: [Span], window: Span, spans: [Span], min_gap: In
     }
 }
 
+// Each breach ends with a spell of work of its own, and they're in order of time. If any day that
+// ends during a spell breaks a rule, that spell has a breach.
+pub spec fn are_one_for_each_bad_spell(breaches: [Breach], spans: [Span], rules: Rules) -> Bool {
+  every at, breach in breaches {
+    spell_lasts(spans, rules.min_gap, breach.window.end - 1, breach.window.end)
+      and every earlier in 0..at { breaches[earlier].window.end < breach.window.end }
+  }
+    and every day_end: Int {
+      every spell_end: Int {
+        if spell_lasts(spans, rules.min_gap, day_end - 1, spell_end) {
+          day_passes(spans, rules, day_end) or has_breach_at(breaches, spell_end)
+        }
+      }
+    }
+}
+
+spec fn has_breach_at(breaches: [Breach], end: Int) -> Bool {
+  any breach in breaches { breach.window.end == end }
+}
+
 // Returns the worst window for each spell of work that breaks a rule, in order of time.
 pub fn find_breaches(periods: Periods, rules: Rules) -> List<Breach> {
   claim result.is_empty() == windows.all_days_pass(periods.spans, rules)
   claim every breach in result { breach.is_real(periods.spans, rules) }
+  claim are_one_for_each_bad_spell(result, periods.spans, rules)
 
   var breaches = List<Breach>()
   for at in 0..periods.spans.size {
     invariant if breaches.is_empty() { windows.pass_before_rests(periods.spans, rules, at) }
+    invariant every i, breach in breaches {
+      at > 0
+        and breach.window.end <= periods.spans[at - 1].end
+        and spell_lasts(periods.spans, rules.min_gap, breach.window.end - 1, breach.window.end)
+        and every earlier in 0..i { breaches[earlier].window.end < breach.window.end }
+    }
+
+    invariant every done, span in periods.spans[..at] {
+      if windows.is_rest_gap(periods.spans, rules.min_gap, done + 1) {
+        day_passes(periods.spans, rules, span.end) or has_breach_at(breaches, span.end)
+      }
+    }
 
     if not has_rest_before(periods, at + 1, rules.min_gap) { continue }
+    proof windows.rest_ends_the_spell(periods.spans, rules.min_gap, at)
     if judge_day(periods, at, rules) is some(breach) { breaches.push(breach) }
   }
 
@@ -58,6 +92,17 @@ pub fn find_breaches(periods: Periods, rules: Rules) -> List<Breach> {
 
   prove if breaches.first() is some(first) {
     not day_passes(periods.spans, rules, first.window.end)
+  }
+
+  prove every day_end: Int {
+    every spell_end: Int {
+      if spell_lasts(periods.spans, rules.min_gap, day_end - 1, spell_end) {
+        day_passes(periods.spans, rules, day_end) or has_breach_at(breaches, spell_end)
+      }
+    }
+  } by {
+    windows.work_gives_no_rest(periods.spans, rules, day_end, spell_end)
+    windows.spell_ends_with_a_period(periods.spans, rules.min_gap, spell_end)
   }
 
   breaches

@@ -27,6 +27,13 @@ pub spec fn is_resting(spans: [Span], min_gap: Int, minute: Int) -> Bool {
   any at in 0..spans.size + 1 { piece(spans, min_gap, at, minute, minute + 1) > 0 }
 }
 
+// The pilot has no rest from this minute until `end`, and then begins one.
+pub spec fn spell_lasts(spans: [Span], min_gap: Int, minute: Int, end: Int) -> Bool {
+  minute < end
+    and is_resting(spans, min_gap, end)
+    and every working in minute..end { not is_resting(spans, min_gap, working) }
+}
+
 // A day that ends during a rest needs only the total, since it's the window that broke that rest.
 pub spec fn day_passes(spans: [Span], rules: Rules, end: Int) -> Bool {
   rest = pieces(spans, rules.min_gap, end - 24 * 60, end)

@@ -37,7 +37,24 @@ pub spec fn pass_before_rests(spans: [Span], rules: Rules, count: Int) -> Bool {
   }
 }
 
-// Slides the window later, to the next rest. No piece grows on the way.
+// No piece grows as the window's end slides over a time without rest.
+pub proof fn work_gives_no_rest(spans: [Span], rules: Rules, end: Int, later_end: Int) {
+  require end <= later_end
+  require every minute in end..later_end { not is_resting(spans, rules.min_gap, minute) }
+  require not is_resting(spans, rules.min_gap, later_end - 1)
+  claim if day_passes(spans, rules, later_end) { day_passes(spans, rules, end) }
+  decreases later_end - end
+
+  if end < later_end {
+    work_gives_no_rest(spans, rules, end + 1, later_end)
+    now = pieces(spans, rules.min_gap, end - 1440, end)
+    later = pieces(spans, rules.min_gap, end - 1439, end + 1)
+    rest_rules.longer_pieces_hold_more(later, now, 1)
+    rest_rules.longer_pieces_hold_more(later, now, rules.max_pieces)
+  }
+}
+
+// Slides the window later, to the next rest.
 proof fn working_day_passes(spans: [Span], rules: Rules, end: Int) {
   require have_gaps(spans), pass_before_rests(spans, rules, spans.size)
   require spans.size > 0, not is_resting(spans, rules.min_gap, end - 1)
@@ -46,10 +63,7 @@ proof fn working_day_passes(spans: [Span], rules: Rules, end: Int) {
 
   if not is_resting(spans, rules.min_gap, end) {
     working_day_passes(spans, rules, end + 1)
-    now = pieces(spans, rules.min_gap, end - 1440, end)
-    later = pieces(spans, rules.min_gap, end - 1439, end + 1)
-    rest_rules.longer_pieces_hold_more(later, now, 1)
-    rest_rules.longer_pieces_hold_more(later, now, rules.max_pieces)
+    work_gives_no_rest(spans, rules, end, end + 1)
   }
 }
 
@@ -68,4 +82,16 @@ pub proof fn every_day_passes(spans: [Span], rules: Rules, end: Int) {
   } else {
     working_day_passes(spans, rules, end)
   }
+}
+
+pub proof fn rest_ends_the_spell(spans: [Span], min_gap: Int, at: Int) {
+  require have_gaps(spans), 0 <= at < spans.size, is_rest_gap(spans, min_gap, at + 1)
+  claim spell_lasts(spans, min_gap, spans[at].end - 1, spans[at].end)
+
+  prove piece(spans, min_gap, at + 1, spans[at].end, spans[at].end + 1) > 0
+}
+
+pub proof fn spell_ends_with_a_period(spans: [Span], min_gap: Int, end: Int) {
+  require is_resting(spans, min_gap, end), not is_resting(spans, min_gap, end - 1)
+  claim any at, span in spans { span.end == end and is_rest_gap(spans, min_gap, at + 1) }
 }
