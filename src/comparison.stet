@@ -1,5 +1,5 @@
 // Judges a roster by both checks.
-import ./jobs { Job, Roster, count_duty, count_rest, is_in_long_gap }
+import ./jobs { Job, Roster, count_duty, count_rest, is_in_long_gap, is_on_duty }
 import ./legacy { Legacy, ShortDay }
 import ./periods { Periods, have_gaps, is_covered }
 import ./rest_rules { Rules }
@@ -24,6 +24,15 @@ pub spec fn Finding.adds_up(self, jobs: [Job]) -> Bool {
   timesheet.are_from(@duty, jobs)
     and @duty_minutes == @duty.sum(entry => entry.span.end - entry.span.start)
     and @duty_minutes == count_duty(jobs, @breach.window.start, @breach.window.end)
+}
+
+// Its entries hold each of the window's minutes of duty once, and no other minute.
+pub spec fn Finding.shows_all_its_duty(self, jobs: [Job]) -> Bool {
+  window = @breach.window
+  timesheet.are_in_turn(@duty) and timesheet.go_to_first_begun(@duty, jobs) and every minute: Int {
+    timesheet.is_credited(@duty, minute)
+      == (window.start <= minute < window.end and is_on_duty(jobs, minute))
+  }
 }
 
 pub spec fn Finding.shows_only_long_gaps(self, jobs: [Job], min_gap: Int) -> Bool {
@@ -64,6 +73,7 @@ pub fn Comparison.of(roster: Roster, rules: Rules) -> Comparison {
     every finding in result.findings {
       finding.is_real(roster.jobs, rules)
         and finding.adds_up(roster.jobs)
+        and finding.shows_all_its_duty(roster.jobs)
         and finding.shows_only_long_gaps(roster.jobs, rules.min_gap)
         and finding.shows_all_its_rest(roster.jobs, rules.min_gap)
         and finding.names_its_faults(roster.jobs, rules)
@@ -122,6 +132,7 @@ pub fn Comparison.of(roster: Roster, rules: Rules) -> Comparison {
 
 fn with_duty(take breach: Breach, sheet: Timesheet) -> Finding {
   claim result.adds_up(sheet.jobs) and result.breach == old breach
+  claim result.shows_all_its_duty(sheet.jobs)
 
   duty = sheet.during(breach.window)
   duty_minutes = timesheet.total_minutes(duty)

@@ -7,7 +7,7 @@ import ./spans { Minute, Span }
 pub data Entry { job: Job, span: Span }
 
 pub type Timesheet { pub readonly entries: List<Entry>, pub readonly jobs: ProofOnly<List<Job>> }
-  claim are_in_turn(@entries) and are_from(@entries, @jobs)
+  claim are_in_turn(@entries) and are_from(@entries, @jobs) and go_to_first_begun(@entries, @jobs)
   claim every minute: Int { is_credited(@entries, minute) == is_on_duty(@jobs, minute) }
 
 // Each entry ends before any later one begins.
@@ -29,6 +29,14 @@ pub spec fn are_from(entries: [Entry], jobs: [Job]) -> Bool {
 }
 
 // A minute that several jobs share goes to the one that began first.
+pub spec fn go_to_first_begun(entries: [Entry], jobs: [Job]) -> Bool {
+  every entry in entries {
+    every job in jobs {
+      if job.start < entry.job.start { job.home <= entry.span.start }
+    }
+  }
+}
+
 pub fn Timesheet.of(jobs: [Job]) -> Timesheet {
   claim result.jobs == jobs
 
@@ -37,6 +45,11 @@ pub fn Timesheet.of(jobs: [Job]) -> Timesheet {
   for at, job in in_order {
     invariant every minute: Int {
       is_credited(entries, minute) == is_on_duty(in_order[..at], minute)
+    }
+
+    invariant go_to_first_begun(entries, jobs)
+    invariant every done in in_order[..at] {
+      entries.last() is some(last) and done.home <= last.span.end
     }
 
     // The entries have no gap after the next job's start.
