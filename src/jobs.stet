@@ -44,3 +44,10 @@ pub spec fn are_shifted(jobs: [Job], moved: [Job], shift: Int) -> Bool {
     moved[at].start == job.start + shift and moved[at].home == job.home + shift
   }
 }
+
+// The busier roster may have more jobs, longer ones or longer journeys home.
+pub spec fn has_all_duty_of(busier: [Job], jobs: [Job]) -> Bool {
+  every job in jobs {
+    every minute in job.start..job.home { is_on_duty(busier, minute) }
+  }
+}

@@ -1,11 +1,11 @@
 // What it means for a rolling day to keep the rules. None of this runs: the rolling check is proved
 // against it. Gap `at` is the one before the period `spans[at]`, and gap `spans.size` is the time
 // after the last.
-part proofs/gaps, proofs/shift, proofs/windows
+part proofs/gaps, proofs/more_work, proofs/shift, proofs/windows
 
-import ./jobs { Job, are_shifted, count_rest, is_free, is_in_long_gap, is_on_duty }
+import ./jobs { Job, are_shifted, count_rest, has_all_duty_of, is_free, is_in_long_gap, is_on_duty }
 import ./periods { Periods, have_gaps, is_covered }
-import ./rest_rules { Rules }
+import ./rest_rules { Rules, most_in }
 import ./spans { Span }
 
 pub spec fn is_rest_gap(spans: [Span], min_gap: Int, at: Int) -> Bool {
@@ -75,5 +75,21 @@ pub proof fn shift_keeps_the_verdict(
     // A pass carries over in each direction.
     moved_days_pass(a.spans, b.spans, shift, rules)
     moved_days_pass(b.spans, a.spans, -shift, rules)
+  }
+}
+
+// More work never turns a failing roster into a passing one.
+pub proof fn more_work_never_mends(jobs: [Job], busier: [Job], rules: Rules) {
+  require has_all_duty_of(busier, jobs), is_verdict(false, jobs, rules)
+  claim not is_verdict(true, busier, rules)
+
+  prove every less: Periods {
+    every more: Periods {
+      if less.are_of(jobs) and more.are_of(busier) and all_days_pass(more.spans, rules) {
+        all_days_pass(less.spans, rules)
+      }
+    }
+  } by {
+    less_work_passes(less, more, jobs, busier, rules)
   }
 }

@@ -51,13 +51,24 @@ pub proof fn longer_pieces_hold_more(shorter: [Int], longer: [Int], count: Int) 
   }
 }
 
-proof fn more_pieces_hold_more(pieces: [Int], count: Int) {
+pub proof fn more_pieces_hold_more(pieces: [Int], count: Int) {
   claim 0 <= most_in(pieces, count - 1) <= most_in(pieces, count)
 
   if pieces.size > 0 {
     more_pieces_hold_more(pieces[..pieces.size - 1], count)
     more_pieces_hold_more(pieces[..pieces.size - 1], count - 1)
   }
+}
+
+pub proof fn grown_piece_can_be_chosen(shorter: [Int], longer: [Int], grown: Int, count: Int) {
+  require shorter.size == longer.size, every at, piece in shorter { 0 <= piece <= longer[at] }
+  require 0 <= grown < shorter.size, count >= 1
+  claim most_in(shorter, count - 1) + (longer[grown] - shorter[grown]) <= most_in(longer, count)
+
+  any_piece_can_be_last(longer, grown, count)
+  if count > 1 { any_piece_can_be_last(shorter, grown, count - 1) }
+  longer_pieces_hold_more(shorter.without(grown), longer.without(grown), count - 1)
+  more_pieces_hold_more(shorter.without(grown), count - 1)
 }
 
 pub proof fn empty_pieces_are_ignored(pieces: [Int], count: Int) {

@@ -1,0 +1,104 @@
+// More work only shortens rests, removes them or cuts them in pieces. Whichever of those pieces are
+// chosen, the rests that they were cut from hold as much, and are no more in number.
+part of windows
+
+spec fn rests_only_when(busier: [Span], spans: [Span], min_gap: Int) -> Bool {
+  every minute: Int {
+    if is_resting(busier, min_gap, minute) { is_resting(spans, min_gap, minute) }
+  }
+}
+
+proof fn less_work_passes(less: Periods, more: Periods, jobs: [Job], busier: [Job], rules: Rules) {
+  require less.are_of(jobs), more.are_of(busier), has_all_duty_of(busier, jobs)
+  require all_days_pass(more.spans, rules)
+  claim all_days_pass(less.spans, rules)
+
+  prove every minute: Int {
+    if is_resting(more.spans, rules.min_gap, minute) {
+      is_resting(less.spans, rules.min_gap, minute)
+    }
+  } by {
+    rest_is_the_long_gaps(more, busier, rules.min_gap, minute)
+    rest_is_the_long_gaps(less, jobs, rules.min_gap, minute)
+  }
+
+  prove every end: Int { day_passes(less.spans, rules, end) } by {
+    more_rest_passes(more.spans, less.spans, rules, end)
+  }
+}
+
+proof fn more_rest_passes(busier: [Span], spans: [Span], rules: Rules, end: Int) {
+  require have_gaps(busier), have_gaps(spans), rests_only_when(busier, spans, rules.min_gap)
+  require day_passes(busier, rules, end)
+  claim day_passes(spans, rules, end)
+
+  pieces_count_the_rest(busier, rules.min_gap, end - 1440, end)
+  pieces_count_the_rest(spans, rules.min_gap, end - 1440, end)
+  gaps = busier.size + 1
+  cut_rests_hold_less(busier, spans, rules.min_gap, end - 1440, end, gaps, 1)
+  cut_rests_hold_less(busier, spans, rules.min_gap, end - 1440, end, gaps, rules.max_pieces)
+}
+
+// Chooses among the busier roster's first `gaps` pieces. If the last of those is chosen, the others
+// lie in a window that stops where it starts.
+proof fn cut_rests_hold_less(
+  busier: [Span],
+  spans: [Span],
+  min_gap: Int,
+  from: Int,
+  to: Int,
+  gaps: Int,
+  count: Int,
+) {
+  require have_gaps(busier), have_gaps(spans), rests_only_when(busier, spans, min_gap)
+  require 0 <= gaps <= busier.size + 1
+  claim most_in(pieces(busier, min_gap, from, to)[..gaps], count)
+    <= most_in(pieces(spans, min_gap, from, to), count)
+  decreases gaps
+
+  rest_rules.more_pieces_hold_more(pieces(spans, min_gap, from, to), count)
+  if gaps == 0 or count <= 0 { return }
+
+  last = gaps - 1
+  cut_rests_hold_less(busier, spans, min_gap, from, to, last, count)
+  length = piece(busier, min_gap, last, from, to)
+  if length == 0 {
+    cut_rests_hold_less(busier, spans, min_gap, from, to, last, count - 1)
+  } else {
+    start = if last > 0 { max(from, busier[last - 1].end) } else { from }
+    prove pieces(busier, min_gap, from, to)[..last] == pieces(busier, min_gap, from, start)[..last]
+    cut_rests_hold_less(busier, spans, min_gap, from, start, last, count - 1)
+    prove every minute in start..start + length { is_resting(spans, min_gap, minute) } by {
+      prove piece(busier, min_gap, last, minute, minute + 1) > 0
+    }
+
+    unbroken_rest_is_one_piece(spans, min_gap, from, to, start, start + length, count)
+  }
+}
+
+proof fn unbroken_rest_is_one_piece(
+  spans: [Span],
+  min_gap: Int,
+  from: Int,
+  to: Int,
+  start: Int,
+  end: Int,
+  count: Int,
+) {
+  require have_gaps(spans), from <= start < end <= to, count >= 1
+  require every minute in start..end { is_resting(spans, min_gap, minute) }
+  claim most_in(pieces(spans, min_gap, from, start), count - 1) + (end - start)
+    <= most_in(pieces(spans, min_gap, from, to), count)
+
+  at = spans.find_where(span => span.end > start) else spans.size
+  prove is_resting(spans, min_gap, start)
+  prove piece(spans, min_gap, at, start, start + 1) > 0
+  prove if at < spans.size { not is_resting(spans, min_gap, spans[at].start) }
+  prove if at < spans.size { end <= spans[at].start }
+  rest_rules.grown_piece_can_be_chosen(
+    pieces(spans, min_gap, from, start),
+    pieces(spans, min_gap, from, to),
+    at,
+    count,
+  )
+}
