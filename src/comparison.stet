@@ -1,6 +1,9 @@
 // Judges a roster by both checks.
-import ./jobs { Job, Roster, count_duty, count_rest, is_in_long_gap, is_on_duty }
-import ./legacy { Legacy, ShortDay }
+import ./daily
+import ./jobs {
+  Job, Roster, count_duty, count_on_ship, count_rest, is_in_long_gap, is_on_duty, rest_is_off_ship,
+}
+import ./legacy { ShortDay }
 import ./periods { Periods, have_gaps, is_covered }
 import ./rest_rules { Rules }
 import ./rolling { Breach }
@@ -98,9 +101,20 @@ pub fn Comparison.of(roster: Roster, rules: Rules) -> Comparison {
     }
   }
 
-  on_ships = roster.jobs.map(job => job.without_journey())
-  short_day = Legacy.find_short_day(on_ships, roster.utc_offset, rules.min_rest)
+  // Nor does one who breaks the old rule, wherever midnight falls and whatever the C code says.
+  claim if succeeds and result.passes_rolling() {
+    every end: Int {
+      24 * 60 - count_on_ship(roster.jobs, end - 24 * 60, end) >= rules.min_rest
+    }
+  }
 
+  // The new check never passes a roster that the old one fails.
+  claim if succeeds and result.passes_rolling() { result.passes_daily() }
+  claim if succeeds and result.short_day is some(day) {
+    daily.is_short(day, roster, rules.min_rest)
+  }
+
+  short_day = daily.find_short_day(roster, rules.min_rest)
   periods = Periods.build(roster.jobs)
   sheet = Timesheet.of(roster.jobs)
   breaches = rolling.find_breaches(periods, rules)
@@ -117,8 +131,10 @@ pub fn Comparison.of(roster: Roster, rules: Rules) -> Comparison {
   prove every end: Int {
     if findings.is_empty() {
       count_rest(roster.jobs, rules.min_gap, end - 24 * 60, end) >= rules.min_rest
+        and 24 * 60 - count_on_ship(roster.jobs, end - 24 * 60, end) >= rules.min_rest
     }
   } by {
+    rest_is_off_ship(roster.jobs, rules.min_gap, end - 24 * 60, end)
     windows.pieces_add_up(periods, roster.jobs, rules.min_gap, end - 24 * 60, end)
   }
 

@@ -26,6 +26,14 @@ pub spec fn count_duty(jobs: [Job], from: Int, to: Int) -> Int {
   range_list(from, to).count(minute => is_on_duty(jobs, minute))
 }
 
+pub spec fn is_on_ship(jobs: [Job], minute: Int) -> Bool {
+  any job in jobs { job.start <= minute < job.off_ship }
+}
+
+pub spec fn count_on_ship(jobs: [Job], from: Int, to: Int) -> Int {
+  range_list(from, to).count(minute => is_on_ship(jobs, minute))
+}
+
 pub spec fn is_free(jobs: [Job], from: Int, to: Int) -> Bool {
   every minute in from..to { not is_on_duty(jobs, minute) }
 }
@@ -37,6 +45,19 @@ pub spec fn is_in_long_gap(jobs: [Job], min_gap: Int, minute: Int) -> Bool {
 
 pub spec fn count_rest(jobs: [Job], min_gap: Int, from: Int, to: Int) -> Int {
   range_list(from, to).count(minute => is_in_long_gap(jobs, min_gap, minute))
+}
+
+// All that the new check counts as rest, the old one does too.
+pub proof fn rest_is_off_ship(jobs: [Job], min_gap: Int, from: Int, to: Int) {
+  require from <= to
+  claim count_rest(jobs, min_gap, from, to) <= to - from - count_on_ship(jobs, from, to)
+  decreases to - from
+
+  if from < to {
+    rest_is_off_ship(jobs, min_gap, from, to - 1)
+    prove if is_on_ship(jobs, to - 1) { is_on_duty(jobs, to - 1) }
+    prove if is_on_ship(jobs, to - 1) { not is_in_long_gap(jobs, min_gap, to - 1) }
+  }
 }
 
 pub spec fn are_shifted(jobs: [Job], moved: [Job], shift: Int) -> Bool {

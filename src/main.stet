@@ -4,6 +4,8 @@ import io
 import system
 import tasks
 import ./comparison { Comparison }
+import ./daily { WrongDay }
+import ./periods { WrongPeriods }
 import ./records
 import ./report
 import ./rest_rules { Positive, Rules }
@@ -42,8 +44,11 @@ fn run(options: Options) -> Bool {
 
   text = input.utf8() else fail Failure.bad_input("the records aren't in UTF-8")
   rosters = records.read_rosters(text) catch e { fail Failure.bad_input("{e}") }
-  comparisons = rosters.map(roster => Comparison.of(roster, rules)) catch _ {
-    fail Failure.unfinished("the C module's duty periods don't match the records")
+  comparisons = rosters.map(roster => Comparison.of(roster, rules)) catch e {
+    fail Failure.unfinished(match e {
+      WrongPeriods(_) => "the C module's duty periods don't match the records"
+      WrongDay(_) => "the C module's daily check doesn't match the records"
+    })
   }
 
   io.with_stdout(

@@ -3,7 +3,7 @@ import random
 import sim
 import server/scenarios { CommandResult, run_command, start_command }
 import ./jobs { Job, Roster }
-import ./legacy { Legacy }
+import ./legacy { Legacy, ShortDay }
 import ./model
 import ./model_report { expected_report, local_time, offset_text }
 import ./samples {
@@ -215,6 +215,16 @@ test "wrong periods for any roster give exit code 3, and no verdict on anyone" w
       }
     })
   }
+}
+
+test "a short day that the records don't have gives exit code 3 and no verdict" with scenarios {
+  Legacy.find_short_day.answer_next(ShortDay { midnight: -60, rest: 0 })
+  with_tool(() => {
+    expect run_command("jobs.csv --all") == CommandResult {
+      exit_code: 3,
+      stderr: "pilot-rest: the C module's daily check doesn't match the records\n",
+    }
+  })
 }
 
 // If the C code crashes, or returns a period that's empty or runs backward, its call panics.
