@@ -3,7 +3,7 @@
 import ./jobs { Job, is_on_duty }
 import ./legacy { Legacy }
 import ./spans { Span }
-import ./timesheet { Entry, Timesheet, is_credited }
+import ./timesheet { Entry, Timesheet, are_in_turn, is_credited }
 
 pub type Periods { pub readonly spans: List<Span> }
   claim have_gaps(@spans)
@@ -30,6 +30,14 @@ pub data WrongPeriods {}
 pub fn Periods.build(jobs: [Job]) -> Periods {
   claim if succeeds { result.are_of(jobs) }
 
+  // The right periods are never refused.
+  claim if fails {
+    any Legacy.build_periods(_) returned built {
+      not (have_gaps(built)
+        and every minute: Int { is_covered(built, minute) == is_on_duty(jobs, minute) })
+    }
+  }
+
   spans = Legacy.build_periods(jobs.map(job => job.with_journey()))
   if not (are_apart(spans) and are_filled_by(spans, Timesheet.of(jobs).entries)) {
     fail WrongPeriods {}
@@ -54,8 +62,19 @@ fn are_filled_by(spans: [Span], entries: [Entry]) -> Bool {
     every minute: Int { is_covered(spans, minute) == is_credited(entries, minute) }
   }
 
+  spec are_right = have_gaps(spans)
+    and are_in_turn(entries)
+    and every minute: Int { is_covered(spans, minute) == is_credited(entries, minute) }
+  claim if are_right { result }
+
   var used = 0
   for at, span in spans {
+    invariant if at == 0 {
+      used == 0
+    } else {
+      used > 0 and entries[used - 1].span.end == spans[at - 1].end
+    }
+
     var reached = span.start
     while reached < span.end {
       invariant every minute: Int {
@@ -63,11 +82,32 @@ fn are_filled_by(spans: [Span], entries: [Entry]) -> Bool {
           == (is_covered(spans[..at], minute) or span.start <= minute < reached)
       }
 
+      invariant span.start <= reached <= span.end
+      invariant if reached > span.start {
+        used > 0 and entries[used - 1].span.end == reached
+      } else if at == 0 {
+        used == 0
+      } else {
+        used > 0 and entries[used - 1].span.end == spans[at - 1].end
+      }
+
+      prove if are_right {
+        is_covered(spans, reached) and not is_covered(spans, span.end)
+      }
+
+      prove if are_right and entries.get(used) is some(next) {
+        is_credited(entries, next.span.start) and is_covered(spans, next.span.start)
+      }
+
       entry = entries.get(used) else return false
       if entry.span.start != reached or entry.span.end > span.end { return false }
       reached = entry.span.end
       used += 1
     }
+  }
+
+  prove if are_right and entries.get(used) is some(next) {
+    is_credited(entries, next.span.start) and not is_credited(entries[..used], next.span.start)
   }
 
   used == entries.size
