@@ -35,6 +35,9 @@ type Failure = bad_input(Text) | unfinished(Text)
 
 // Returns whether every roster passes the rolling check.
 fn run(options: Options) -> Bool {
+  // If the C module is wrong about one roster, there's no report on anyone.
+  claim if Comparison.of failed _ { fails and io.with_stdout never called }
+
   Options { min_rest, min_unbroken, max_pieces, min_gap, .. } = options
   rules = Rules { min_rest, min_unbroken, max_pieces, min_gap }
 
