@@ -138,6 +138,7 @@ pub fn Comparison.of(roster: Roster, rules: Rules) -> Comparison {
     windows.pieces_add_up(periods, roster.jobs, rules.min_gap, end - 24 * 60, end)
   }
 
+  // A breach's rests add up to its window's pieces, and those to the rest that the records give.
   prove every finding in findings { finding.names_its_faults(roster.jobs, rules) } by {
     window = finding.breach.window
     windows.pieces_add_up(periods, roster.jobs, rules.min_gap, window.start, window.end)

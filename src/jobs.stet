@@ -56,7 +56,6 @@ pub proof fn rest_is_off_ship(jobs: [Job], min_gap: Int, from: Int, to: Int) {
   if from < to {
     rest_is_off_ship(jobs, min_gap, from, to - 1)
     prove if is_on_ship(jobs, to - 1) { is_on_duty(jobs, to - 1) }
-    prove if is_on_ship(jobs, to - 1) { not is_in_long_gap(jobs, min_gap, to - 1) }
   }
 }
 

@@ -69,12 +69,6 @@ fn are_filled_by(spans: [Span], entries: [Entry]) -> Bool {
 
   var used = 0
   for at, span in spans {
-    invariant if at == 0 {
-      used == 0
-    } else {
-      used > 0 and entries[used - 1].span.end == spans[at - 1].end
-    }
-
     var reached = span.start
     while reached < span.end {
       invariant every minute: Int {
@@ -82,7 +76,7 @@ fn are_filled_by(spans: [Span], entries: [Entry]) -> Bool {
           == (is_covered(spans[..at], minute) or span.start <= minute < reached)
       }
 
-      invariant span.start <= reached <= span.end
+      // The entries that are used so far end with the last minute that was reached.
       invariant if reached > span.start {
         used > 0 and entries[used - 1].span.end == reached
       } else if at == 0 {

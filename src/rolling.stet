@@ -90,10 +90,6 @@ pub fn find_breaches(periods: Periods, rules: Rules) -> List<Breach> {
     windows.every_day_passes(periods.spans, rules, end)
   }
 
-  prove if breaches.first() is some(first) {
-    not day_passes(periods.spans, rules, first.window.end)
-  }
-
   prove every day_end: Int {
     every spell_end: Int {
       if spell_lasts(periods.spans, rules.min_gap, day_end - 1, spell_end) {
@@ -148,7 +144,6 @@ fn rests_in(periods: Periods, window: Span, last: Size, min_gap: Int) -> List<Sp
   var rests = List<Span>()
   for at in first..last + 1 {
     invariant rests.map(rest => rest.end - rest.start) == pieces[..at].filter(piece => piece != 0)
-    invariant have_gaps(rests)
     invariant every rest in rests {
       at > 0 and window.start <= rest.start and rest.end <= spans[at - 1].start
     }
@@ -167,6 +162,5 @@ fn rests_in(periods: Periods, window: Span, last: Size, min_gap: Int) -> List<Sp
   }
 
   proof filter_none(pieces[last + 1..], piece => piece != 0)
-  proof filter_join(pieces[..last + 1], pieces[last + 1..], piece => piece != 0)
   rests
 }

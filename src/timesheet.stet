@@ -47,7 +47,6 @@ pub fn Timesheet.of(jobs: [Job]) -> Timesheet {
       is_credited(entries, minute) == is_on_duty(in_order[..at], minute)
     }
 
-    invariant go_to_first_begun(entries, jobs)
     invariant every done in in_order[..at] {
       entries.last() is some(last) and done.home <= last.span.end
     }

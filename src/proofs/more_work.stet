@@ -66,11 +66,8 @@ proof fn cut_rests_hold_less(
     cut_rests_hold_less(busier, spans, min_gap, from, to, last, count - 1)
   } else {
     start = if last > 0 { max(from, busier[last - 1].end) } else { from }
-    prove pieces(busier, min_gap, from, to)[..last] == pieces(busier, min_gap, from, start)[..last]
     cut_rests_hold_less(busier, spans, min_gap, from, start, last, count - 1)
-    prove every minute in start..start + length { is_resting(spans, min_gap, minute) } by {
-      prove piece(busier, min_gap, last, minute, minute + 1) > 0
-    }
+    prove every minute in start..start + length { is_resting(spans, min_gap, minute) }
 
     unbroken_rest_is_one_piece(spans, min_gap, from, to, start, start + length, count)
   }
@@ -91,10 +88,12 @@ proof fn unbroken_rest_is_one_piece(
     <= most_in(pieces(spans, min_gap, from, to), count)
 
   at = spans.find_where(span => span.end > start) else spans.size
-  prove is_resting(spans, min_gap, start)
-  prove piece(spans, min_gap, at, start, start + 1) > 0
-  prove if at < spans.size { not is_resting(spans, min_gap, spans[at].start) }
-  prove if at < spans.size { end <= spans[at].start }
+
+  // The next period's first minute isn't rest, so all of `start..end` is in the gap before it.
+  prove if at < spans.size {
+    not is_resting(spans, min_gap, spans[at].start) and end <= spans[at].start
+  }
+
   rest_rules.grown_piece_can_be_chosen(
     pieces(spans, min_gap, from, start),
     pieces(spans, min_gap, from, to),

@@ -66,7 +66,6 @@ pub proof fn grown_piece_can_be_chosen(shorter: [Int], longer: [Int], grown: Int
   claim most_in(shorter, count - 1) + (longer[grown] - shorter[grown]) <= most_in(longer, count)
 
   any_piece_can_be_last(longer, grown, count)
-  if count > 1 { any_piece_can_be_last(shorter, grown, count - 1) }
   longer_pieces_hold_more(shorter.without(grown), longer.without(grown), count - 1)
   more_pieces_hold_more(shorter.without(grown), count - 1)
 }

@@ -87,8 +87,6 @@ pub proof fn every_day_passes(spans: [Span], rules: Rules, end: Int) {
 pub proof fn rest_ends_the_spell(spans: [Span], min_gap: Int, at: Int) {
   require have_gaps(spans), 0 <= at < spans.size, is_rest_gap(spans, min_gap, at + 1)
   claim spell_lasts(spans, min_gap, spans[at].end - 1, spans[at].end)
-
-  prove piece(spans, min_gap, at + 1, spans[at].end, spans[at].end + 1) > 0
 }
 
 pub proof fn spell_ends_with_a_period(spans: [Span], min_gap: Int, end: Int) {
