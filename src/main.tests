@@ -175,6 +175,7 @@ test "bad input gets a message and no verdict" with scenarios {
       == refused("line 2: end must be after start")
     expect run_command("", input: header + "A,B")
       == refused("a row has a different number of cells than the header, on line 2")
+    expect run_command("", input: [0xff]) == refused("the records aren't in UTF-8")
     expect run_command("jobs.csv --min-rest 1441").exit_code == 2
     expect run_command("jobs.csv --max-pieces 0").exit_code == 2
   })

@@ -45,6 +45,12 @@ test "a record's line is the one that it begins on, after blank lines and cells 
   expect read_rosters(text)[0].jobs.map(job => job.line) == [3, 6]
 }
 
+test "a roster's clock doesn't depend on the order of jobs that tie for earliest" {
+  east = "Ann,1970-01-01T02:00+02:00,1970-01-01T01:00Z,0"
+  west = "Ann,1970-01-01T01:00+01:00,1970-01-01T02:00Z,0"
+  expect read_rows(each([east, west], [west, east]))[0].utc_offset == 60
+}
+
 test "a job across a clock change has its real length" {
   job = read_rows(["Ann,2027-10-31T01:00+02:00,2027-10-31T04:00+01:00,0"])[0].jobs[0]
   expect job.off_ship - job.start == 240
