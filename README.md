@@ -41,30 +41,51 @@ It exits with 0 if every roster passes the rolling check, 1 if any fails it, 2 f
 if it couldn't finish. NOTES.md has the finer rules, and the questions for the association.
 
 ## What's proved
-These hold for any jobs and any options, whenever there's a verdict. src/windows.stet defines what
-it is for a day to pass.
+These hold for any jobs and any options, whenever there's a verdict. The proofs begin at a roster
+that has been read, and stop at its finished comparison, before that's put into words.
+src/windows.stet defines what it is for a day to pass.
 
-- A roster passes the rolling check if every 24 hours pass, starting at any minute, and otherwise it
-  fails. Each breach's window is 24 hours that don't pass.
-- Shifting a whole roster by the same number of minutes never changes that verdict.
+Of the rolling check's verdict:
+- A roster passes if every 24 hours pass, starting at any minute, and otherwise it fails.
+- Shifting a whole roster by the same number of minutes never changes the verdict.
+- More work never turns a failing roster into a passing one, whether it's more jobs, longer ones or
+  longer journeys home.
 - A gap shorter than the minimum never counts as rest, and nor does a job or a journey home. A pilot
   who passes has the required rest in every 24 hours, without those.
+- A pilot who passes also keeps the daily check's rule, wherever midnight falls.
+
+Of its breaches:
+- Each breach's window is 24 hours that don't pass. A spell of work gets one breach if any window
+  that ends during it doesn't pass, and otherwise none. They come in order of time.
 - Each of a breach's lines of duty lies within the record that it names. They add up to its total,
-  which is the number of minutes in the window that any record covers.
+  which is the number of minutes in the window that any record covers. Each of those minutes is
+  shown once, and a shared one never goes to a job that began later than another.
+- A breach shows all of its window's rest and nothing else, with each unbroken rest as one piece.
+- It names the rules that those pieces break and no others, each with the right minutes. "Too many
+  pieces" counts as broken only if the total is enough.
 
 ## What's checked on every run
-Nothing is proved about the C code. The periods that it builds for the rolling check are compared
-with the records, and if they differ there's no verdict. That it builds them right is only tested.
+Nothing is proved about the C code, so two of its answers are compared with the records.
+
+- The periods that it builds for the rolling check have to hold just the minutes of duty.
+- A day that it fails has to be a calendar day on the roster's clock, with the rest that it says,
+  and that has to be too little. So no roster is ever said to fail the daily check and pass the
+  rolling one.
+
+If either is wrong, there's no verdict on anyone, and the exit code is 3. It's proved that these
+checks let no such answer through, that the report isn't printed after one, and that the right
+periods are never refused.
 
 ## What's only tested
-- Reading the records, choosing the rosters to list, and printing the report, including which of
-  the rules a breach is said to break.
-- The daily check.
-- That more work never turns a failing roster into a passing one, and that the rolling check never
-  passes a roster that the daily one fails.
+- That the C code builds the right periods. That it misses no short day and reports the first, and
+  that a real short day is never refused.
+- Reading the records and the options, sorting the records into rosters, and choosing their clocks.
+- Choosing the rosters to list, printing the report, and the exit codes.
 
-Both checks are compared with slow models that go minute by minute. A script runs a million jobs,
-which take about 1.5 seconds and 160 MB.
+All that the command prints is compared with a slow model that goes minute by minute. That's done on
+generated records of several pilots, mixed together, with generated clocks and options, and on
+rosters of three days and of a month. Other tests give it a C module that's wrong or crashes. A
+script runs a million jobs, which take about 1.5 seconds and 160 MB.
 
 ## Where things are
 | Files | What they do |
@@ -72,6 +93,8 @@ which take about 1.5 seconds and 160 MB.
 | legacy/ | The C module, which src/legacy.stet and src/legacy.c call |
 | src/records.stet | Reads the CSV into rosters |
 | src/periods.stet, src/timesheet.stet | Check the C periods, and credit each minute to a record |
+| src/daily.stet | Checks a day that the C module fails |
 | src/rolling.stet, src/rest_rules.stet | The rolling check |
 | src/windows.stet, src/proofs/ | Its definition, and the lemmas |
 | src/comparison.stet, src/report.stet | Run both checks, and word the result |
+| src/model.tests, src/model_report.tests | The slow model of both checks, and of the report |
