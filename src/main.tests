@@ -53,6 +53,27 @@ test "the exit code is the rolling check's verdict, even if the checks agree" wi
   })
 }
 
+test "sixteen hours on end fail, though the name is typed in two ways" with scenarios {
+  (first, second) = each(
+    ("Ann Lee", "Ann Lee\u{200b}"),
+    ("Ann Lee", "\u{202a}Ann Lee\u{202c}"),
+    ("J.R. de Vries", "J. R. DeVries"),
+    ("Işık", "IŞIK"),
+    ("İlker", "ilker"),
+    ("O'Neil", "O’Neil"),
+    ("Anne-Marie", "Anne\u{2011}Marie"),
+  )
+  input = header
+    + "{first},2027-01-04T00:00Z,2027-01-04T08:00Z,0\n"
+    + "{second},2027-01-04T08:00Z,2027-01-04T16:00Z,0\n"
+  with_tool(() => {
+    expect run_command("", input: input) == CommandResult {
+      exit_code: 1,
+      stdout: "1 roster: 0 judged differently, 1 failing both, 0 passing both\n",
+    }
+  })
+}
+
 fn csv_row(pilot: Str, job: Job) -> Text {
   (start, end) = (Moment.from_seconds(job.start * 60), Moment.from_seconds(job.off_ship * 60))
   "{pilot},{start},{end},{job.home - job.off_ship}\n"

@@ -78,6 +78,7 @@ fn refusal(row: Str) -> Text {
 
 test "a bad record is refused, with its line and column" {
   expect refusal(" ,2027-01-08T06:00Z,2027-01-08T07:00Z,0") == "2 pilot blank"
+  expect refusal("\u{200b},2027-01-08T06:00Z,2027-01-08T07:00Z,0") == "2 pilot blank"
   expect refusal("A,2027-01-08T06:00,2027-01-08T07:00Z,0") == "2 start not_a_time"
   expect refusal("A,2027-01-08T06:00Z,2027-02-30T07:00Z,0") == "2 end not_a_time"
   expect refusal("A,2027-01-08T06:00:01Z,2027-01-08T07:00Z,0") == "2 start has_seconds"
