@@ -1,3 +1,5 @@
+import random
+
 fn read_rows(rows: [Str]) -> List<Roster> {
   read_rosters("pilot,start,end,journey_home\n" + rows.join("\n"))
 }
@@ -29,6 +31,74 @@ test "no kind of space splits a roster" {
     "Ann Lee,1970-01-01T08:00Z,1970-01-01T16:00Z,0",
   ])
   expect rosters.map(roster => roster.pilot) == ["Ann Lee"]
+}
+
+// Different pilots, some of whose names are close. Each has their name as usual and in capitals.
+const pilots: [(Str, Str)] = [
+  ("Åse de Vries", "ÅSE DE VRIES"),
+  ("Ase de Vries", "ASE DE VRIES"),
+  ("İlker Işık", "İLKER IŞIK"),
+  ("Anne-Marie O'Neil", "ANNE-MARIE O'NEIL"),
+  ("J. R. Strauß", "J. R. STRAUSS"),
+  ("J. P. Strauß", "J. P. STRAUSS"),
+  ("山田 太郎", "山田 太郎"),
+  ("Pilot 1-12", "PILOT 1-12"),
+  ("Pilot 11-2", "PILOT 11-2"),
+]
+
+// Draws a range of the property and then a character, so that a huge range can't crowd out the
+// rest.
+fn char_with(property: Str, edit rng: random.Rng) -> Text {
+  bounds = unicode.property_ranges(property) else panic("no such property")
+  at = 2 * rng.below(bounds.size / 2)
+  char = Char.of(u32(rng.between(bounds[at], bounds[at + 1]))) else panic("a surrogate")
+  "{char}"
+}
+
+// Up to two characters that leave no mark on the page.
+fn filler(edit rng: random.Rng) -> Text {
+  properties = ["White_Space", "Default_Ignorable_Code_Point", "Cc"]
+  var text = ""
+  for _ in 0..rng.below(3) { text.add(char_with(properties[rng.below(3)], edit rng)) }
+  text
+}
+
+// The same name, as another person or another keyboard might give it.
+fn retyped(name: Str, edit rng: random.Rng) -> Text {
+  composed = if rng.chance(0.5) { unicode.nfd(name) } else { unicode.nfc(name) }
+  var text = filler(edit rng)
+  for char in composed.chars {
+    text.add(match char {
+      ' ' => ""
+      '-' => char_with("Pd", edit rng)
+      '\'' => "{"'’‘ʼ`´＇".char_list()[rng.below(7)]}"
+      'A'..='Z' if rng.chance(0.1) => "{Char.of(u32(Int(char) + 0xfee0)) else panic("full width")}"
+      else => "{char}"
+    })
+
+    text.add(filler(edit rng))
+  }
+
+  text
+}
+
+test "each pilot gets one roster, of all their records and nobody else's" (seed: u64) {
+  var rng = random.new(seed), rows = List<Text>(), journeys_by_pilot = Map<Int, List<Int>>()
+  for journey in 0..30 {  // The journey's length tells the records apart.
+    pilot = rng.below(pilots.size)
+    name = retyped(if rng.chance(0.5) { pilots[pilot].0 } else { pilots[pilot].1 }, edit rng)
+    rows.push("\"{name}\",1970-01-01T00:00Z,1970-01-01T01:00Z,{journey}")
+    journeys_by_pilot.get_or_insert(pilot, []).push(journey)
+  }
+
+  rosters = read_rows(rows.map(row => row[..]))
+  expect rosters.map(roster => roster.jobs.map(job => job.home - job.off_ship))
+    == journeys_by_pilot.values()
+}
+
+test "a name that leaves no mark is blank" (seed: u64) {
+  var rng = random.new(seed)
+  expect refusal("\"{filler(edit rng)}\",1970-01-01T00:00Z,1970-01-01T01:00Z,0") == "2 pilot blank"
 }
 
 test "a record's line is the one that it begins on, after blank lines and cells of several" {
