@@ -26,7 +26,9 @@
 6. Every roster that the two checks judge differently is listed.
 
 ## Other rules
-- A roster is all of one pilot's records. Names that differ only in case or spacing are one pilot.
+- A roster is all of one pilot's records. Names are one pilot if they differ only in case, spacing,
+  invisible characters, the kind of apostrophe or hyphen, or a letter's form, such as full width.
+  I, i, İ and ı are one letter. Otherwise accents count. A name with nothing to see is blank.
 - Rosters are listed in the order in which their pilots first appear.
 - A roster's clock is the UTC offset of its earliest job. It sets the daily check's midnights and
   the report's times, even after the clocks change. The rolling verdict doesn't depend on it. The

@@ -91,7 +91,7 @@ script runs a million jobs, which take about 1.5 seconds and 160 MB.
 | Files | What they do |
 |-|-|
 | legacy/ | The C module, which src/legacy.stet and src/legacy.c call |
-| src/records.stet | Reads the CSV into rosters |
+| src/records.stet, src/names.stet | Read the CSV into rosters, one for each pilot |
 | src/periods.stet, src/timesheet.stet | Check the C periods, and credit each minute to a record |
 | src/daily.stet | Checks a day that the C module fails |
 | src/rolling.stet, src/rest_rules.stet | The rolling check |

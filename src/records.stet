@@ -3,6 +3,7 @@ import csv
 import unicode
 import zone
 import ./jobs { Job, Roster }
+import ./names { Name }
 import ./spans { UtcOffset }
 
 const columns: [Str; 4] = ["pilot", "start", "end", "journey_home"]
@@ -11,7 +12,7 @@ const columns: [Str; 4] = ["pilot", "start", "end", "journey_home"]
 type RecordMinute = Int where -1_035_593_280 <= it < 4_222_846_080
 
 data WrittenTime { minute: RecordMinute, utc_offset: UtcOffset }
-data Record { pilot: Text, utc_offset: UtcOffset, job: Job }
+data Record { pilot: Name, utc_offset: UtcOffset, job: Job }
 
 pub table Problem | message: Str {
   missing_column  | "is missing from the header"
@@ -37,11 +38,10 @@ pub fn read_rosters(text: Str) -> List<Roster> {
     if not reader.names.has(column) { fail BadRecord { line: 1, column, problem: :missing_column } }
   }
 
-  // A name that's typed in two ways mustn't split a roster, since each half might pass.
-  var by_pilot = Map<Text, List<Record>>()
+  var by_pilot = Map<names.Key, List<Record>>()
   while reader.next() {
     record = read_record(reader)
-    by_pilot.get_or_insert(unicode.name_key(record.pilot), []).push(record)
+    by_pilot.get_or_insert(record.pilot.key, []).push(record)
   }
 
   by_pilot.map((_, records) => roster_of(records))
@@ -51,7 +51,7 @@ fn roster_of(records: [Record]) -> Roster {
   earliest = records.min_by(record => (record.job.start, record.utc_offset))
     else panic("a pilot is only known from a record")
   Roster {
-    pilot: earliest.pilot,
+    pilot: earliest.pilot.shown,
     utc_offset: earliest.utc_offset,
     jobs: records.map(record => record.job),
   }
@@ -71,20 +71,7 @@ fn read_cell<T: Owned>(reader: csv.Reader, column: Str, parse: fn(Str) -> T fail
   parse(unicode.trim(cell)) catch problem { fail BadRecord { line: reader.line, column, problem } }
 }
 
-// Each run of spaces, of any kind, becomes one plain space.
-fn parse_name(cell: Str) -> Text {
-  if cell.is_empty() { fail Problem.blank }
-  var name = ""
-  for char in cell.chars {
-    if not char.is_space() {
-      name.push_char(char)
-    } else if not name.ends_with(" ") {
-      name.push(' ')
-    }
-  }
-
-  name
-}
+fn parse_name(cell: Str) -> Name { Name.read(cell) else fail Problem.blank }
 
 // The offset is required, because a night on which the clocks change can't be measured without it.
 fn parse_time(cell: Str) -> WrittenTime {
