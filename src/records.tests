@@ -131,6 +131,12 @@ test "columns are found by name, and others are ignored" {
   expect read_rosters(text)[0].jobs == [Job { line: 2, start: 0, off_ship: 60, home: 67 }]
 }
 
+test "other columns are ignored even if they share a name" {
+  header = "pilot,Port,start,{each("Port", "port")},end,journey_home\n"
+  text = header + "Ann,Oslo,1970-01-01T00:00Z,Moss,1970-01-01T01:00Z,7\n"
+  expect read_rosters(text)[0].jobs == [Job { line: 2, start: 0, off_ship: 60, home: 67 }]
+}
+
 test "a file needs its header, even if it has no records" {
   expect read_rows([]).is_empty()
   expect read_rosters("") fails BadRecord { line: 1, column: "pilot", problem: :missing_column }
