@@ -137,6 +137,38 @@ test "other columns are ignored even if they share a name" {
   expect read_rosters(text)[0].jobs == [Job { line: 2, start: 0, off_ship: 60, home: 67 }]
 }
 
+table Column   | heading: Str    | cell: Str {
+  pilot        | "pilot"         | "Ann"
+  start        | "start"         | "1970-01-01T00:00Z"
+  end          | "end"           | "1970-01-01T01:00Z"
+  journey_home | "journey_home"  | "7"
+  port_name    | "port"          | "Oslo"
+  unnamed      | ""              | ""
+  second_pilot | "pilot 2"       | "Bo"
+  note         | "\"end, note\"" | "\"fog, \"\"ice\"\"\""
+}
+
+const needed: [Column] = [:pilot, :start, :end, :journey_home]
+
+test "a file is read if it has each needed column once, whatever else it has" (
+  others: List<Column>,
+  seed: u64,
+) {
+  var rng = random.new(seed), layout = needed + others
+  rng.shuffle(edit layout)
+  headings = layout.map(column => {
+    if rng.chance(0.5) { column.heading.upper_ascii() } else { column.heading }
+  })
+
+  text = "{headings.join(",")}\n{layout.map(column => column.cell).join(",")}\n"
+  if others.any(column => needed.has(column)) {
+    expect read_rosters(text) fails _  // There's no telling which of the two is meant.
+  } else {
+    job = Job { line: 2, start: 0, off_ship: 60, home: 67 }
+    expect read_rosters(text) == [Roster { pilot: "Ann", utc_offset: 0, jobs: [job] }]
+  }
+}
+
 test "a file needs its header, even if it has no records" {
   expect read_rows([]).is_empty()
   expect read_rosters("") fails BadRecord { line: 1, column: "pilot", problem: :missing_column }
