@@ -44,5 +44,6 @@
 - "Too many pieces" is only reported if the total is enough.
 - One bad record stops the run, with no verdict on anyone. A blank journey home is bad, and not 0.
   Times have to be whole minutes, in the years 1 to 9998.
+- Each of the four columns has to be in the header just once, in any case. Others may share a name.
 - There's no verdict on anyone either if the C module crashes, or if its periods or a day that it
   fails don't match the records.

@@ -16,6 +16,7 @@ data Record { pilot: Name, utc_offset: UtcOffset, job: Job }
 
 pub table Problem | message: Str {
   missing_column  | "is missing from the header"
+  repeated_column | "is in the header more than once"
   blank           | "can't be blank"
   not_a_time      | "must be a time with its offset, such as 2027-01-08T06:30+01:00"
   has_seconds     | "must be on a whole minute"
@@ -32,19 +33,30 @@ pub BadRecord is Shown {
 
 // Returns the rosters in the order in which their pilots first appear.
 pub fn read_rosters(text: Str) -> List<Roster> {
-  var reader = csv.named_reader(text, ',')
-  reader.rename_columns(name => name.trim().lower_ascii())
-  for column in columns {
-    if not reader.names.has(column) { fail BadRecord { line: 1, column, problem: :missing_column } }
-  }
+  // A named_reader would refuse two columns of one name, even if both are to be ignored.
+  var reader = csv.reader(text, ',')
+  headings = read_header(edit reader)
 
   var by_pilot = Map<names.Key, List<Record>>()
   while reader.next() {
-    record = read_record(reader)
+    record = read_record(reader, headings)
     by_pilot.get_or_insert(record.pilot.key, []).push(record)
   }
 
   by_pilot.map((_, records) => roster_of(records))
+}
+
+fn read_header(edit reader: csv.Reader) -> List<Text> {
+  headings = if reader.next() { reader.row.map(name => name.trim().lower_ascii()) } else { [] }
+  for column in columns {
+    count = headings.count(heading => heading == column)
+    if count == 0 { fail BadRecord { line: 1, column, problem: :missing_column } }
+    if count > 1 {
+      fail BadRecord { line: 1, column, problem: :repeated_column }
+    }
+  }
+
+  headings
 }
 
 fn roster_of(records: [Record]) -> Roster {
@@ -57,18 +69,29 @@ fn roster_of(records: [Record]) -> Roster {
   }
 }
 
-fn read_record(reader: csv.Reader) -> Record {
-  pilot = read_cell(reader, "pilot", parse_name)
-  start = read_cell(reader, "start", parse_time)
-  off_ship = read_cell(reader, "end", cell => parse_end(cell, start.minute))
-  home = read_cell(reader, "journey_home", cell => parse_arrival(cell, off_ship))
+fn read_record(reader: csv.Reader, headings: [Text]) -> Record {
+  if reader.row.size != headings.size {
+    fail csv.ParseError { line: reader.line, kind: :wrong_cell_count }
+  }
+
+  pilot = read_cell(reader, headings, "pilot", parse_name)
+  start = read_cell(reader, headings, "start", parse_time)
+  off_ship = read_cell(reader, headings, "end", cell => parse_end(cell, start.minute))
+  home = read_cell(reader, headings, "journey_home", cell => parse_arrival(cell, off_ship))
   job = Job { line: reader.line, start: start.minute, off_ship, home }
   Record { pilot, utc_offset: start.utc_offset, job }
 }
 
-fn read_cell<T: Owned>(reader: csv.Reader, column: Str, parse: fn(Str) -> T fails Problem) -> T {
-  cell = reader.get(column) else panic("the header has every column")
-  parse(unicode.trim(cell)) catch problem { fail BadRecord { line: reader.line, column, problem } }
+fn read_cell<T: Owned>(
+  reader: csv.Reader,
+  headings: [Text],
+  column: Str,
+  parse: fn(Str) -> T fails Problem,
+) -> T {
+  at = headings.find(column) else panic("the header has every column")
+  parse(unicode.trim(reader.row[at])) catch problem {
+    fail BadRecord { line: reader.line, column, problem }
+  }
 }
 
 fn parse_name(cell: Str) -> Name { Name.read(cell) else fail Problem.blank }

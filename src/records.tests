@@ -162,11 +162,17 @@ test "a file is read if it has each needed column once, whatever else it has" (
 
   text = "{headings.join(",")}\n{layout.map(column => column.cell).join(",")}\n"
   if others.any(column => needed.has(column)) {
-    expect read_rosters(text) fails _  // There's no telling which of the two is meant.
+    // There's no telling which of the two is meant.
+    expect read_rosters(text) fails BadRecord { problem: :repeated_column, .. }
   } else {
     job = Job { line: 2, start: 0, off_ship: 60, home: 67 }
     expect read_rosters(text) == [Roster { pilot: "Ann", utc_offset: 0, jobs: [job] }]
   }
+}
+
+test "a row with a cell too many or too few is refused" {
+  row = "Ann,1970-01-01T00:00Z,1970-01-01T01:00Z{each("", ",1,30", ",0,")}"
+  expect read_rows([row]) fails csv.ParseError { line: 2, kind: :wrong_cell_count }
 }
 
 test "a file needs its header, even if it has no records" {
