@@ -181,6 +181,10 @@ test "a file needs its header, even if it has no records" {
   expect read_rosters("pilot,start,end\n") fails BadRecord { column: "journey_home", .. }
 }
 
+test "a missing column is reported on the header's own line" {
+  expect read_rosters("\n\npilot,start,end\n") fails BadRecord { line: 3, .. }
+}
+
 test "the first and last minutes that a record can have" {
   expect read_rows(["Ann,0001-01-01T00:00Z,9998-12-31T23:58Z,1"]).size == 1
 }
