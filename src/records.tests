@@ -185,6 +185,41 @@ test "a missing column is reported on the header's own line" {
   expect read_rosters("\n\npilot,start,end\n") fails BadRecord { line: 3, .. }
 }
 
+type Mistake = lost_column | repeated_column | blank_name | bad_time | lost_cell | extra_cell
+
+fn refused_line(text: Str) -> Int? {
+  _ = read_rosters(text) catch e {
+    return match e {
+      BadRecord(bad) => bad.line
+      csv.ParseError(bad) => bad.line
+    }
+  }
+
+  none
+}
+
+test "a refusal names the line on which the bad row begins" (mistake: Mistake, seed: u64) {
+  header = "pilot,start,end,journey_home,note"
+  record = "Ann,1970-01-01T00:00Z,1970-01-01T01:00Z,0,\"fog,\nthen ice\""
+  var rng = random.new(seed), before = "\n".repeat(rng.below(3))
+  if mistake is not :lost_column | :repeated_column {
+    before.add("{header}\n")
+    for _ in 0..rng.below(4) { before.add(record + "\n".repeat(rng.between(1, 3))) }
+  }
+
+  bad_row = match mistake {
+    :lost_column => header.replace("end", "finish")
+    :repeated_column => header.replace("note", "end")
+    :blank_name => record.replace("Ann", "")
+    :bad_time => record.replace("Z", "")
+    :lost_cell => record.replace("Ann,", "")
+    :extra_cell => "{record},"
+  }
+
+  text = "{before}{bad_row}\n{record}\n".replace("\n", each("\n", "\r\n"))
+  expect refused_line(text) == before.count("\n") + 1
+}
+
 test "the first and last minutes that a record can have" {
   expect read_rows(["Ann,0001-01-01T00:00Z,9998-12-31T23:58Z,1"]).size == 1
 }
