@@ -50,9 +50,12 @@ fn read_header(edit reader: csv.Reader) -> List<Text> {
   headings = if reader.next() { reader.row.map(name => name.trim().lower_ascii()) } else { [] }
   for column in columns {
     count = headings.count(heading => heading == column)
-    if count == 0 { fail BadRecord { line: 1, column, problem: :missing_column } }
+    if count == 0 {
+      fail BadRecord { line: reader.line, column, problem: :missing_column }
+    }
+
     if count > 1 {
-      fail BadRecord { line: 1, column, problem: :repeated_column }
+      fail BadRecord { line: reader.line, column, problem: :repeated_column }
     }
   }
 
