@@ -13,6 +13,18 @@
    through the break. The longest pieces, as many as are allowed, have to hold the required rest.
 5. **What came before a roster's first job, and after its last?** Taken as rest. So a file should
    begin a day before the time that matters.
+6. **Do pilots have numbers that the records could use?** A name that's spelled in two ways, such as
+   Åse and Ase, or Ann Lee and Lee Ann, makes two rosters, and each may pass where the whole would
+   fail. Two pilots of one name, or Li Na and Lina, make one. A number as the `pilot` avoids both.
+7. **Should the daily check's midnight follow summer time?** Taken as no, since the records give
+   offsets and no time zone. So 10:00 to 01:00 in July passes the daily check, but fails it if the
+   roster begins in January, and then the checks agree and the roster isn't listed. Following the
+   clocks would need the port's time zone, and a C module that knows days of 23 and 25 hours.
+8. **Is a roster judged as a whole?** Taken as yes. One that fails both checks in January is only
+   listed with `--all`, even if it has a breach in February that the daily check misses.
+9. **Should valid CSV be refused if it looks damaged?** Taken as no. A last line with no line ending
+   is read, so a journey home of 120 that's cut to 12 goes unnoticed. And two bare ditto marks (`"`)
+   in an ignored column quote all that's between them, so those records are read as one.
 
 ## Rules that must always hold
 1. A roster passes only if every rolling day, starting at any minute, keeps the rules, and it fails
