@@ -37,26 +37,30 @@ And `tmp/main test/jobs.csv` begins:
 | `--min-gap MINUTES` | 60 | The shortest gap that counts as rest |
 | `--all` | | Also lists the rosters that fail both checks or pass both, which are otherwise just counted |
 
-It exits with 0 if every roster passes the rolling check, 1 if any fails it, 2 for bad input and 3
-if it couldn't finish. NOTES.md has the finer rules, and the questions for the association.
+It exits with 0 if every roster passes the rolling check, 1 if any fails it, 2 for bad input or a
+missing main.foreign, and 3 if it couldn't finish. NOTES.md has the finer rules, and the questions
+for the association.
 
 ## What's proved
 These hold for any jobs and any options, whenever there's a verdict. The proofs begin at a roster
-that has been read, and stop at its finished comparison, before that's put into words.
-src/windows.stet defines what it is for a day to pass.
+that has been read, and stop at its finished comparison, before that's put into words. They only
+know the jobs in that roster. So work that's missing from the file, or is under another spelling of
+the pilot's name, counts as rest.
 
 Of the rolling check's verdict:
-- A roster passes if every 24 hours pass, starting at any minute, and otherwise it fails.
+- A roster passes if every 24 hours pass, starting at any minute, and otherwise it fails. Those that
+  end during a rest need only the total. src/windows.stet has the exact definition.
 - Shifting a whole roster by the same number of minutes never changes the verdict.
 - More work never turns a failing roster into a passing one, whether it's more jobs, longer ones or
   longer journeys home.
-- A gap shorter than the minimum never counts as rest, and nor does a job or a journey home. A pilot
-  who passes has the required rest in every 24 hours, without those.
-- A pilot who passes also keeps the daily check's rule, wherever midnight falls.
+- A gap shorter than the minimum never counts as rest, and nor does a job or a journey home. A
+  roster that passes has the required rest in every 24 hours, without those.
+- A roster that passes also keeps the daily check's rule, wherever midnight falls.
 
 Of its breaches:
-- Each breach's window is 24 hours that don't pass. A spell of work gets one breach if any window
-  that ends during it doesn't pass, and otherwise none. They come in order of time.
+- Each breach's window is 24 hours that don't pass. A spell of work, from one rest to the next, gets
+  one breach if any window that ends during it doesn't pass, and otherwise none. They come in order
+  of time.
 - Each of a breach's lines of duty lies within the record that it names. They add up to its total,
   which is the number of minutes in the window that any record covers. Each of those minutes is
   shown once, and a shared one never goes to a job that began later than another.
@@ -79,7 +83,8 @@ periods are never refused.
 ## What's only tested
 - That the C code builds the right periods. That it misses no short day and reports the first, and
   that a real short day is never refused.
-- Reading the records and the options, sorting the records into rosters, and choosing their clocks.
+- Reading the records and the options, telling which names are one pilot's, and choosing each
+  roster's clock.
 - Choosing the rosters to list, printing the report, and the exit codes.
 
 All that the command prints is compared with a slow model that goes minute by minute. That's done on
