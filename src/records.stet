@@ -12,7 +12,7 @@ const columns: [Str; 4] = ["pilot", "start", "end", "journey_home"]
 type RecordMinute = Int where -1_035_593_280 <= it < 4_222_846_080
 
 data WrittenTime { minute: RecordMinute, utc_offset: UtcOffset }
-data Record { pilot: Name, utc_offset: UtcOffset, job: Job }
+data Record { pilot: Text, utc_offset: UtcOffset, job: Job }
 
 pub table Problem | message: Str {
   missing_column  | "is missing from the header"
@@ -39,8 +39,8 @@ pub fn read_rosters(text: Str) -> List<Roster> {
 
   var by_pilot = Map<names.Key, List<Record>>()
   while reader.next() {
-    record = read_record(reader, headings)
-    by_pilot.get_or_insert(record.pilot.key, []).push(record)
+    (key, record) = read_record(reader, headings)
+    by_pilot.get_or_insert(key, []).push(record)
   }
 
   by_pilot.map((_, records) => roster_of(records))
@@ -66,13 +66,13 @@ fn roster_of(records: [Record]) -> Roster {
   earliest = records.min_by(record => (record.job.start, record.utc_offset))
     else panic("a pilot is only known from a record")
   Roster {
-    pilot: earliest.pilot.shown,
+    pilot: earliest.pilot,
     utc_offset: earliest.utc_offset,
     jobs: records.map(record => record.job),
   }
 }
 
-fn read_record(reader: csv.Reader, headings: [Text]) -> Record {
+fn read_record(reader: csv.Reader, headings: [Text]) -> (names.Key, Record) {
   if reader.row.size != headings.size {
     fail csv.ParseError { line: reader.line, kind: :wrong_cell_count }
   }
@@ -82,7 +82,7 @@ fn read_record(reader: csv.Reader, headings: [Text]) -> Record {
   off_ship = read_cell(reader, headings, "end", cell => parse_end(cell, start.minute))
   home = read_cell(reader, headings, "journey_home", cell => parse_arrival(cell, off_ship))
   job = Job { line: reader.line, start: start.minute, off_ship, home }
-  Record { pilot, utc_offset: start.utc_offset, job }
+  (pilot.key, Record { pilot: pilot.shown, utc_offset: start.utc_offset, job })
 }
 
 fn read_cell<T: Owned>(
