@@ -6,6 +6,7 @@ pub data Job {
   start: Minute,
   off_ship: Minute,
   home: Minute,
+  utc_offset: UtcOffset,  // the job's clock, which is the one that its start was written on
 } where start < off_ship <= home
 
 // One pilot's jobs, in any order, and the clock that their days are told by.

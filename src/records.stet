@@ -12,7 +12,7 @@ const columns: [Str; 4] = ["pilot", "start", "end", "journey_home"]
 type RecordMinute = Int where -1_035_593_280 <= it < 4_222_846_080
 
 data WrittenTime { minute: RecordMinute, utc_offset: UtcOffset }
-data Record { pilot: Text, utc_offset: UtcOffset, job: Job }
+data Record { pilot: Text, job: Job }
 
 pub table Problem | message: Str {
   missing_column  | "is missing from the header"
@@ -63,11 +63,11 @@ fn read_header(edit reader: csv.Reader) -> List<Text> {
 }
 
 fn roster_of(records: [Record]) -> Roster {
-  earliest = records.min_by(record => (record.job.start, record.utc_offset))
+  earliest = records.min_by(record => (record.job.start, record.job.utc_offset))
     else panic("a pilot is only known from a record")
   Roster {
     pilot: earliest.pilot,
-    utc_offset: earliest.utc_offset,
+    utc_offset: earliest.job.utc_offset,
     jobs: records.map(record => record.job),
   }
 }
@@ -81,8 +81,8 @@ fn read_record(reader: csv.Reader, headings: [Text]) -> (names.Key, Record) {
   start = read_cell(reader, headings, "start", parse_time)
   off_ship = read_cell(reader, headings, "end", cell => parse_end(cell, start.minute))
   home = read_cell(reader, headings, "journey_home", cell => parse_arrival(cell, off_ship))
-  job = Job { line: reader.line, start: start.minute, off_ship, home }
-  (pilot.key, Record { pilot: pilot.shown, utc_offset: start.utc_offset, job })
+  job = Job { line: reader.line, start: start.minute, off_ship, home, utc_offset: start.utc_offset }
+  (pilot.key, Record { pilot: pilot.shown, job })
 }
 
 fn read_cell<T: Owned>(

@@ -11,15 +11,15 @@ test "each pilot's records make one roster, however the name is typed" {
     "Ann\u{a0}Lee,1970-01-01T02:00+01:00,1970-01-01T03:00+01:00, 30",
   ])
   anns = [
-    Job { line: 2, start: 300, off_ship: 360, home: 360 },
-    Job { line: 4, start: 60, off_ship: 120, home: 150 },
+    Job { line: 2, start: 300, off_ship: 360, home: 360, utc_offset: 0 },
+    Job { line: 4, start: 60, off_ship: 120, home: 150, utc_offset: 60 },
   ]
   expect rosters == [
     Roster { pilot: "Ann Lee", utc_offset: 60, jobs: anns },
     Roster {
       pilot: "Bo",
       utc_offset: 0,
-      jobs: [Job { line: 3, start: -60, off_ship: 1, home: 6 }],
+      jobs: [Job { line: 3, start: -60, off_ship: 1, home: 6, utc_offset: 0 }],
     },
   ]
 }
@@ -121,20 +121,23 @@ test "a roster's clock doesn't depend on the order of jobs that tie for earliest
   expect read_rows(each([east, west], [west, east]))[0].utc_offset == 60
 }
 
-test "a job across a clock change has its real length" {
+test "a job across a clock change has its real length, and the clock of its start" {
   job = read_rows(["Ann,2027-10-31T01:00+02:00,2027-10-31T04:00+01:00,0"])[0].jobs[0]
   expect job.off_ship - job.start == 240
+  expect job.utc_offset == 120
 }
 
 test "columns are found by name, and others are ignored" {
   text = "Ship, Journey_Home,End,Start,Pilot\r\nAda,7,1970-01-01T01:00Z,1970-01-01T00:00Z,Ann\r\n"
-  expect read_rosters(text)[0].jobs == [Job { line: 2, start: 0, off_ship: 60, home: 67 }]
+  expect read_rosters(text)[0].jobs
+    == [Job { line: 2, start: 0, off_ship: 60, home: 67, utc_offset: 0 }]
 }
 
 test "other columns are ignored even if they share a name" {
   header = "pilot,Port,start,{each("Port", "port")},end,journey_home\n"
   text = header + "Ann,Oslo,1970-01-01T00:00Z,Moss,1970-01-01T01:00Z,7\n"
-  expect read_rosters(text)[0].jobs == [Job { line: 2, start: 0, off_ship: 60, home: 67 }]
+  expect read_rosters(text)[0].jobs
+    == [Job { line: 2, start: 0, off_ship: 60, home: 67, utc_offset: 0 }]
 }
 
 table Column   | heading: Str    | cell: Str {
@@ -165,7 +168,7 @@ test "a file is read if it has each needed column once, whatever else it has" (
     // There's no telling which of the two is meant.
     expect read_rosters(text) fails BadRecord { problem: :repeated_column, .. }
   } else {
-    job = Job { line: 2, start: 0, off_ship: 60, home: 67 }
+    job = Job { line: 2, start: 0, off_ship: 60, home: 67, utc_offset: 0 }
     expect read_rosters(text) == [Roster { pilot: "Ann", utc_offset: 0, jobs: [job] }]
   }
 }

@@ -7,7 +7,7 @@ import ./spans { Span }
 pub fn minutes(start: Int, end: Int) -> Span { Span { start, end } }
 
 pub fn job_between(start: Int, off_ship: Int, journey: Int = 0) -> Job {
-  Job { line: 0, start, off_ship, home: off_ship + journey }
+  Job { line: 0, start, off_ship, home: off_ship + journey, utc_offset: 0 }
 }
 
 pub fn shifted(jobs: [Job], shift: Int) -> List<Job> {
