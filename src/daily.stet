@@ -7,10 +7,14 @@ import ./timesheet { Timesheet }
 
 pub data WrongDay {}
 
-// It's a calendar day on the roster's clock, and the jobs leave it just this rest, which is too
-// little.
+// It's a calendar day on the clock of a job that has a minute on the ship in it. All of the jobs
+// together leave it just this rest, which is too little.
 pub spec fn is_short(day: ShortDay, roster: Roster, min_rest: Int) -> Bool {
-  (day.midnight + roster.utc_offset) % (24 * 60) == 0
+  any job in roster.jobs {
+    (day.midnight + job.utc_offset) % (24 * 60) == 0
+      and job.start < day.midnight + 24 * 60
+      and day.midnight < job.off_ship
+  }
     and day.rest == 24 * 60 - count_on_ship(roster.jobs, day.midnight, day.midnight + 24 * 60)
     and day.rest < min_rest
 }

@@ -7,7 +7,8 @@ import ./legacy { Legacy, ShortDay }
 import ./model
 import ./model_report { expected_report, local_time, offset_text }
 import ./samples {
-  DrawnJob, DrawnRules, jobs_of, likely_rules, minutes, month_of_jobs, rules_of, shifted,
+  DrawnJob, DrawnRules, job_between, jobs_of, likely_rules, minutes, month_of_jobs, rules_of,
+  shifted,
 }
 import ./spans { Span, UtcOffset }
 
@@ -219,7 +220,7 @@ test "lists just the rosters that the two models judge differently" (
   for (pilot, jobs) in [("Ann", jobs_of(anns)), ("Bo", jobs_of(bos))] {
     for job in jobs { input.add(csv_row(pilot, job)) }
     passes_rolling = model.failing_ends(jobs, usual).is_empty()
-    passes_daily = model.first_short_day(jobs, usual, 0) is none
+    passes_daily = model.first_short_day(jobs, usual) is none
     if passes_rolling != passes_daily { differing.push(pilot) }
     if not passes_rolling { exit_code = 1 }
   }
@@ -259,7 +260,7 @@ fn expected_rosters(rows: [(Writing, Job)]) -> List<Roster> {
     Roster {
       pilot: earliest.name(),
       utc_offset: earliest.start_offset,
-      jobs: own.map(row => row.1),
+      jobs: own.map(((writing, job)) => Job { ..job, utc_offset: writing.start_offset }),
     }
   })
 }
@@ -315,6 +316,24 @@ test "a month of mixed records gets the model's report" (seed: u64) with scenari
   rng.shuffle(edit rows)
   for at in 0..rows.size { rows[at].1.line = at + 2 }
   expect_models_report(rows, likely_rules(edit rng), rng.chance(0.5))
+}
+
+test "a minute's work in another season changes nothing in the report" (
+  drawn: List<(Writing, DrawnJob)>,
+  other_offset: UtcOffset,
+) with scenarios {
+  if drawn.is_empty() { return }
+  var input = "{header}"
+  for at, job in jobs_of(drawn.map(row => row.1)) {
+    input.add(Writing { ..drawn[at].0, spelling: :plain }.row(job))
+  }
+
+  start = each(-180, 180) * 1440
+  writing = Writing { ..drawn[0].0, spelling: :plain, start_offset: other_offset }
+  other_row = writing.row(job_between(start, start + 1))
+  with_tool(() => {
+    expect run_command("--all", input: input + other_row) == run_command("--all", input: input)
+  })
 }
 
 fn refused(message: Str) -> CommandResult {

@@ -45,19 +45,29 @@ pub fn rest_starts(jobs: [Job], rules: Rules) -> List<Int> {
   all_rests(jobs, rules.min_gap).map(((from, _)) => from)
 }
 
-// The old check. Returns the midnight that begins the first day to fail it, and that day's rest.
-pub fn first_short_day(jobs: [Job], rules: Rules, utc_offset: Int) -> (Int, Int)? {
-  (first_minute, last_minute) = extent(jobs, 0)
-  var duty_by_day = Map<Int, Int>()
-  for minute in first_minute..last_minute {
-    if jobs.any(job => job.start <= minute < job.off_ship) {
-      duty_by_day.increment((minute + utc_offset).floor_div(1440))
+pub data Day { midnight: Int, utc_offset: Int, rest: Int }
+
+// The days that the old check judges, in order of their midnights and then of their offsets.
+fn judged_days(jobs: [Job]) -> List<Day> {
+  var on_ship = Set<Int>(), days = Set<(Int, Int)>()
+  for job in jobs {
+    for minute in job.start..job.off_ship {
+      on_ship.add(minute)
+      date = (minute + job.utc_offset).floor_div(1440)
+      days.add((date * 1440 - job.utc_offset, job.utc_offset))
     }
   }
 
-  for day, duty in duty_by_day {
-    if 1440 - duty < rules.min_rest { return (day * 1440 - utc_offset, 1440 - duty) }
-  }
+  days.keys().sorted().map(((midnight, utc_offset)) => {
+    var rest = 0
+    for minute in midnight..midnight + 1440 {
+      if not on_ship.has(minute) { rest += 1 }
+    }
 
-  none
+    Day { midnight, utc_offset, rest }
+  })
+}
+
+pub fn first_short_day(jobs: [Job], rules: Rules) -> Day? {
+  judged_days(jobs).first_where(day => day.rest < rules.min_rest)
 }

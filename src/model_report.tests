@@ -29,10 +29,10 @@ fn verdict(complaints: Str) -> Text {
 }
 
 fn short_day_text(roster: Roster, rules: Rules) -> Text {
-  (midnight, rest) = model.first_short_day(roster.jobs, rules, roster.utc_offset) else return ""
-  date = local_time(midnight, roster.utc_offset).replace(" 00:00", "")
-  "  Calendar day {date} ({clock_name(roster.utc_offset)})\n"
-    + "    Too little rest: {rest} min, where {rules.min_rest} are required\n"
+  day = model.first_short_day(roster.jobs, rules) else return ""
+  date = local_time(day.midnight, day.utc_offset).replace(" 00:00", "")
+  "  Calendar day {date} ({clock_name(day.utc_offset)})\n"
+    + "    Too little rest: {day.rest} min, where {rules.min_rest} are required\n"
 }
 
 fn breaches_text(roster: Roster, rules: Rules) -> Text {
@@ -45,9 +45,10 @@ fn breaches_text(roster: Roster, rules: Rules) -> Text {
     faults = faults_text(rests.map(((from, to)) => to - from).sorted(), rules)
     if faults.is_empty() { continue }
 
-    window = local_span(end - 1440, end, roster.utc_offset)
-    text.add("  Window {window} ({clock_name(roster.utc_offset)})\n{faults}")
-    text.add(table_text(window_rows(roster, end, rests)))
+    last = credited_job(roster.jobs, end - 1) else panic("a rest begins as duty ends")
+    window = local_span(end - 1440, end, last.utc_offset)
+    text.add("  Window {window} ({clock_name(last.utc_offset)})\n{faults}")
+    text.add(table_text(window_rows(roster, end, rests, last.utc_offset)))
   }
 
   text
@@ -74,11 +75,15 @@ fn faults_text(pieces: [Int], rules: Rules) -> Text {
   text
 }
 
-fn window_rows(roster: Roster, end: Int, rests: [(Int, Int)]) -> List<Row> {
-  first_begun_first = roster.jobs.sorted_by(job => (job.start, job.line))
+// The record that a minute is counted for, if it's on duty.
+fn credited_job(jobs: [Job], minute: Int) -> Job? {
+  jobs.filter(job => job.start <= minute < job.home).min_by(job => (job.start, job.line))
+}
+
+fn window_rows(roster: Roster, end: Int, rests: [(Int, Int)], utc_offset: Int) -> List<Row> {
   var duty_by_line = Map<Int, List<Int>>(), duty = 0, rest = 0, in_short_gaps = 0
   for minute in end - 1440..end {
-    if first_begun_first.first_where(job => job.start <= minute < job.home) is some(credited) {
+    if credited_job(roster.jobs, minute) is some(credited) {
       duty_by_line.get_or_insert(credited.line, []).push(minute)
       duty += 1
     } else if rests.any(((from, to)) => from <= minute < to) {
@@ -90,13 +95,13 @@ fn window_rows(roster: Roster, end: Int, rests: [(Int, Int)]) -> List<Row> {
 
   var rows = List<Row>()
   for line, minutes in duty_by_line {
-    note = local_span(minutes[0], minutes[minutes.size - 1] + 1, roster.utc_offset)
+    note = local_span(minutes[0], minutes[minutes.size - 1] + 1, utc_offset)
     rows.push(Row { label: "line {line}", minutes: minutes.size, note })
   }
 
   rows.push(Row { label: "all duty", minutes: duty })
   for at, (from, to) in rests {
-    note = local_span(from, to, roster.utc_offset)
+    note = local_span(from, to, utc_offset)
     rows.push(Row { label: "rest {at + 1}", minutes: to - from, note })
   }
 

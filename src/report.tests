@@ -1,10 +1,10 @@
 import ./jobs { Job, Roster }
 import ./model_report { expected_report }
-import ./samples { DrawnJob, DrawnRules, job_between, jobs_of, rules_of }
+import ./samples { DrawnJob, DrawnRules, job_between, jobs_of, on_clock, rules_of }
 
 fn judged(pilot: Str, jobs: [Job]) -> Comparison {
   numbered = List.filled_by(jobs.size, at => Job { ..jobs[at], line: at + 2 })
-  Comparison.of(Roster { pilot, utc_offset: -210, jobs: numbered }, Rules {})
+  Comparison.of(Roster { pilot, utc_offset: -210, jobs: on_clock(numbered, -210) }, Rules {})
 }
 
 fn render(comparisons: [Comparison], rules: Rules, lists_all: Bool) -> Text {
@@ -50,7 +50,8 @@ test "every window, line number, time and total is the model's" (
   limits: DrawnRules,
   utc_offset: UtcOffset,
 ) {
-  (roster, rules) = (Roster { pilot: "Ann", utc_offset, jobs: jobs_of(drawn) }, rules_of(limits))
+  roster = Roster { pilot: "Ann", utc_offset, jobs: on_clock(jobs_of(drawn), utc_offset) }
+  rules = rules_of(limits)
   expect render([Comparison.of(roster, rules)], rules, true)
     == expected_report([roster], rules, true)
 }

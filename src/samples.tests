@@ -2,7 +2,7 @@
 import random
 import ./jobs { Job }
 import ./rest_rules { Rules }
-import ./spans { Span }
+import ./spans { Span, UtcOffset }
 
 pub fn minutes(start: Int, end: Int) -> Span { Span { start, end } }
 
@@ -14,6 +14,10 @@ pub fn shifted(jobs: [Job], shift: Int) -> List<Job> {
   jobs.map(job => {
     Job { ..job, start: job.start + shift, off_ship: job.off_ship + shift, home: job.home + shift }
   })
+}
+
+pub fn on_clock(jobs: [Job], utc_offset: UtcOffset) -> List<Job> {
+  jobs.map(job => Job { ..job, utc_offset })
 }
 
 pub type StartHour = Int where -36 <= it <= 36
