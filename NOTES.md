@@ -42,9 +42,11 @@
   invisible characters, the kind of apostrophe or hyphen, or a letter's form, such as full width.
   I, i, İ and ı are one letter. Otherwise accents count. A name with nothing to see is blank.
 - Rosters are listed in the order in which their pilots first appear.
-- A roster's clock is the UTC offset of its earliest job. It sets the daily check's midnights and
-  the report's times, even after the clocks change. The rolling verdict doesn't depend on it. The
+- A roster's clock is the UTC offset of its earliest job. It sets the daily check's midnights, even
+  after the clocks change. The rolling verdict doesn't depend on it. The
   pilot's name is spelled as in that job. Of jobs that tie for earliest, the lowest offset wins.
+- A job's clock is the UTC offset on its `start`. A window, and every line under it, is printed on
+  the clock of the record that its last minute is counted for.
 - Records may come in any order, and may overlap or repeat. A shared minute counts once, for the job
   that began first, or in a tie for the earlier line. A record that adds no minute to a window isn't
   shown under it.

@@ -12,7 +12,12 @@ import ./timesheet { Entry, Timesheet }
 import ./windows
 
 // A breach, with the duty that the records put in its window.
-pub data Finding { breach: Breach, duty: List<Entry>, duty_minutes: Int }
+pub data Finding {
+  breach: Breach,
+  duty: List<Entry>,
+  duty_minutes: Int,
+  utc_offset: UtcOffset,  // the clock that all of it is printed on
+}
 
 pub data Comparison {
   pilot: Text,
@@ -35,6 +40,13 @@ pub spec fn Finding.shows_all_its_duty(self, jobs: [Job]) -> Bool {
   timesheet.are_in_turn(@duty) and timesheet.go_to_first_begun(@duty, jobs) and every minute: Int {
     timesheet.is_credited(@duty, minute)
       == (window.start <= minute < window.end and is_on_duty(jobs, minute))
+  }
+}
+
+// Its clock is that of the record that the window's last minute is counted for.
+pub spec fn Finding.is_on_last_clock(self) -> Bool {
+  any entry in @duty {
+    entry.span.end == @breach.window.end and entry.job.utc_offset == @utc_offset
   }
 }
 
@@ -77,6 +89,7 @@ pub fn Comparison.of(roster: Roster, rules: Rules) -> Comparison {
       finding.is_real(roster.jobs, rules)
         and finding.adds_up(roster.jobs)
         and finding.shows_all_its_duty(roster.jobs)
+        and finding.is_on_last_clock()
         and finding.shows_only_long_gaps(roster.jobs, rules.min_gap)
         and finding.shows_all_its_rest(roster.jobs, rules.min_gap)
         and finding.names_its_faults(roster.jobs, rules)
@@ -150,11 +163,13 @@ pub fn Comparison.of(roster: Roster, rules: Rules) -> Comparison {
 fn with_duty(take breach: Breach, sheet: Timesheet) -> Finding {
   claim result.adds_up(sheet.jobs) and result.breach == old breach
   claim result.shows_all_its_duty(sheet.jobs)
+  claim if is_on_duty(sheet.jobs, result.breach.window.end - 1) { result.is_on_last_clock() }
 
   duty = sheet.during(breach.window)
   duty_minutes = timesheet.total_minutes(duty)
   proof timesheet.entries_add_up(duty, sheet.jobs, breach.window.start, breach.window.end)
-  Finding { breach, duty, duty_minutes }
+  last = duty.last() else panic("a breach's window ends on duty")
+  Finding { breach, duty, duty_minutes, utc_offset: last.job.utc_offset }
 }
 
 pub fn Comparison.passes_daily(self) -> Bool { @short_day is none }

@@ -12,7 +12,7 @@ pub fn write<E>(comparisons: [Comparison], rules: Rules, lists_all: Bool, add: f
   for roster in comparisons {
     if not (lists_all or roster.differs()) { continue }
     add(verdicts_text(roster, rules))
-    for finding in roster.findings { add(finding_text(finding, rules, roster.utc_offset)) }
+    for finding in roster.findings { add(finding_text(finding, rules)) }
     add("\n")
   }
 
@@ -43,12 +43,12 @@ fn verdict(passes: Bool) -> Str {
   if passes { "passes" } else { "fails" }
 }
 
-fn finding_text(finding: Finding, rules: Rules, utc_offset: UtcOffset) -> Text {
-  window = finding.breach.window
+fn finding_text(finding: Finding, rules: Rules) -> Text {
+  (window, utc_offset) = (finding.breach.window, finding.utc_offset)
   clock = format_time("UTC%:z", window.start, utc_offset)
   var text = "  Window {span_text(window, utc_offset)} ({clock})\n"
   for fault in finding.breach.faults { text.add("    {fault_text(fault, rules)}\n") }
-  for line in minutes_table(finding, utc_offset).lines() { text.add("    {line}\n") }
+  for line in minutes_table(finding).lines() { text.add("    {line}\n") }
   text
 }
 
@@ -63,7 +63,8 @@ fn fault_text(fault: Fault, rules: Rules) -> Text {
 }
 
 // Accounts for every minute of the window, as duty, as rest or as a gap that's too short for rest.
-fn minutes_table(finding: Finding, utc_offset: UtcOffset) -> Text {
+fn minutes_table(finding: Finding) -> Text {
+  utc_offset = finding.utc_offset
   var rows = List<List<Text>>()
   for entry in finding.duty {
     rows.push(["line {entry.job.line}", "{entry.span.length()}", span_text(entry.span, utc_offset)])

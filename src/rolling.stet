@@ -11,9 +11,11 @@ import ./windows { day_passes, is_resting, spell_lasts }
 // A rolling day that breaks the rules, with the parts of it that count as rest.
 pub data Breach { window: Span, rests: List<Span>, faults: List<Fault> }
 
-// The window is a day that breaks the rules. It shows just that day's rest, and just its faults.
+// The window is a day that ends on duty and breaks the rules. It shows just that day's rest, and
+// just its faults.
 pub spec fn Breach.is_real(self, spans: [Span], rules: Rules) -> Bool {
   @window.end - @window.start == 24 * 60
+    and is_covered(spans, @window.end - 1)
     and not day_passes(spans, rules, @window.end)
     and are_rest(@rests, spans, rules.min_gap)
     and are_all_the_rest(@rests, @window, spans, rules.min_gap)
