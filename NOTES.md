@@ -42,11 +42,15 @@
   invisible characters, the kind of apostrophe or hyphen, or a letter's form, such as full width.
   I, i, İ and ı are one letter. Otherwise accents count. A name with nothing to see is blank.
 - Rosters are listed in the order in which their pilots first appear.
-- A roster's clock is the UTC offset of its earliest job. It sets the daily check's midnights, even
-  after the clocks change. The rolling verdict doesn't depend on it. The
-  pilot's name is spelled as in that job. Of jobs that tie for earliest, the lowest offset wins.
+- A pilot's name is spelled as in their earliest job. Of jobs that tie, the lowest offset wins.
 - A job's clock is the UTC offset on its `start`. A window, and every line under it, is printed on
-  the clock of the record that its last minute is counted for.
+  the clock of the record that its last minute is counted for. The rolling verdict doesn't depend on
+  any clock.
+- The daily check judges each calendar day in which a job has a minute on the ship, on that job's
+  clock, and no other days. A day is the 24 hours from its midnight, and all time on ships in them
+  counts, whatever clock it was recorded on. So one date may be judged on two clocks.
+- Of the short days, the one that begins first is reported, with its own offset. In a tie, the
+  lowest offset wins.
 - Records may come in any order, and may overlap or repeat. A shared minute counts once, for the job
   that began first, or in a tie for the earlier line. A record that adds no minute to a window isn't
   shown under it.

@@ -30,29 +30,60 @@ static int64_t midnight_before(int64_t minute, int64_t utc_offset) {
   return minute - into_day;
 }
 
-bool rest_find_short_day(const struct rest_span *periods, size_t period_count, int64_t utc_offset,
-                         int64_t min_rest, struct rest_day *found) {
-  size_t next = 0;                 // The first period that isn't all subtracted yet.
-  int64_t done_until = INT64_MIN;  // The end of the last day that was checked.
-  while (next < period_count) {
-    // Days with no duty are skipped.
-    int64_t from = periods[next].start > done_until ? periods[next].start : done_until;
-    struct rest_day day = {.midnight = midnight_before(from, utc_offset), .rest = MINUTES_PER_DAY};
-    done_until = day.midnight + MINUTES_PER_DAY;
-
-    while (next < period_count && periods[next].start < done_until) {
-      struct rest_span period = periods[next];
-      int64_t start = period.start > day.midnight ? period.start : day.midnight;
-      int64_t end = period.end < done_until ? period.end : done_until;
-      day.rest -= end - start;
-      if (period.end > done_until) break;  // The remainder belongs to the next day.
-      next++;
-    }
-
-    if (day.rest < min_rest) {
-      *found = day;
-      return true;
+// Returns the index of the first period that ends after this minute, or `period_count`.
+static size_t first_ending_after(const struct rest_span *periods, size_t period_count,
+                                 int64_t minute) {
+  size_t low = 0, high = period_count;
+  while (low < high) {
+    size_t middle = low + (high - low) / 2;
+    if (periods[middle].end > minute) {
+      high = middle;
+    } else {
+      low = middle + 1;
     }
   }
-  return false;
+  return low;
+}
+
+static int64_t rest_in_day(const struct rest_span *periods, size_t period_count, int64_t midnight) {
+  int64_t rest = MINUTES_PER_DAY, day_end = midnight + MINUTES_PER_DAY;
+  size_t first = first_ending_after(periods, period_count, midnight);
+  for (size_t i = first; i < period_count && periods[i].start < day_end; i++) {
+    int64_t start = periods[i].start > midnight ? periods[i].start : midnight;
+    int64_t end = periods[i].end < day_end ? periods[i].end : day_end;
+    rest -= end - start;
+  }
+  return rest;
+}
+
+static bool comes_before(struct rest_day a, struct rest_day b) {
+  return a.midnight != b.midnight ? a.midnight < b.midnight : a.utc_offset < b.utc_offset;
+}
+
+bool rest_find_short_day(const struct rest_job *jobs, size_t job_count,
+                         const struct rest_span *periods, size_t period_count, int64_t min_rest,
+                         struct rest_day *found) {
+  // With any other minimum, a day that a job fills is short, so no job has over two days to judge.
+  if (min_rest <= 0) return false;
+
+  bool is_found = false;
+  int64_t last_passed = INT64_MIN;  // A midnight. The next job is often in the same day.
+  for (size_t i = 0; i < job_count; i++) {
+    struct rest_job job = jobs[i];
+    struct rest_day day = {.midnight = midnight_before(job.span.start, job.utc_offset),
+                           .utc_offset = job.utc_offset};
+    for (; day.midnight < job.span.end; day.midnight += MINUTES_PER_DAY) {
+      if (is_found && !comes_before(day, *found)) break;
+      if (day.midnight == last_passed) continue;
+
+      day.rest = rest_in_day(periods, period_count, day.midnight);
+      if (day.rest < min_rest) {
+        *found = day;
+        is_found = true;
+      } else {
+        last_passed = day.midnight;
+      }
+    }
+  }
+  return is_found;
 }

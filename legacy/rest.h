@@ -15,15 +15,24 @@ struct rest_span {
 // one period. The periods replace the first of the jobs, and the result is how many there are.
 size_t rest_build_periods(struct rest_span *jobs, size_t job_count);
 
-// A calendar day, and the minutes that are left of it once its duty is subtracted.
-struct rest_day {
-  int64_t midnight, rest;
+// A job's time on the ship, and how many minutes its clock is ahead of UTC.
+struct rest_job {
+  struct rest_span span;
+  int64_t utc_offset;
 };
 
-// The daily check. Looks for the first calendar day that has under `min_rest` minutes left, on a
-// clock that is `utc_offset` minutes ahead of UTC. If there is one, it sets `*found` and returns
-// true. The periods have to come from rest_build_periods.
-bool rest_find_short_day(const struct rest_span *periods, size_t period_count, int64_t utc_offset,
-                         int64_t min_rest, struct rest_day *found);
+// The 24 hours from a midnight on some clock, and the minutes that are left of them once their duty
+// is subtracted.
+struct rest_day {
+  int64_t midnight, utc_offset, rest;
+};
+
+// The daily check. It judges each calendar day in which a job has a minute, on that job's clock. If
+// any has under `min_rest` minutes left, it sets `*found` to the one that begins first, or in a tie
+// the one with the lowest offset, and returns true. The jobs may be in any order, and the periods
+// have to be the ones that rest_build_periods makes of them.
+bool rest_find_short_day(const struct rest_job *jobs, size_t job_count,
+                         const struct rest_span *periods, size_t period_count, int64_t min_rest,
+                         struct rest_day *found);
 
 #endif

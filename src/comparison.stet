@@ -21,7 +21,6 @@ pub data Finding {
 
 pub data Comparison {
   pilot: Text,
-  utc_offset: UtcOffset,
   short_day: ShortDay?,     // from the daily check
   findings: List<Finding>,  // from the rolling check
 }
@@ -124,10 +123,10 @@ pub fn Comparison.of(roster: Roster, rules: Rules) -> Comparison {
   // The new check never passes a roster that the old one fails.
   claim if succeeds and result.passes_rolling() { result.passes_daily() }
   claim if succeeds and result.short_day is some(day) {
-    daily.is_short(day, roster, rules.min_rest)
+    daily.is_short(day, roster.jobs, rules.min_rest)
   }
 
-  short_day = daily.find_short_day(roster, rules.min_rest)
+  short_day = daily.find_short_day(roster.jobs, rules.min_rest)
   periods = Periods.build(roster.jobs)
   sheet = Timesheet.of(roster.jobs)
   breaches = rolling.find_breaches(periods, rules)
@@ -157,7 +156,7 @@ pub fn Comparison.of(roster: Roster, rules: Rules) -> Comparison {
     windows.pieces_add_up(periods, roster.jobs, rules.min_gap, window.start, window.end)
   }
 
-  Comparison { pilot: roster.pilot, utc_offset: roster.utc_offset, short_day, findings }
+  Comparison { pilot: roster.pilot, short_day, findings }
 }
 
 fn with_duty(take breach: Breach, sheet: Timesheet) -> Finding {

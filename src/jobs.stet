@@ -9,14 +9,18 @@ pub data Job {
   utc_offset: UtcOffset,  // the job's clock, which is the one that its start was written on
 } where start < off_ship <= home
 
-// One pilot's jobs, in any order, and the clock that their days are told by.
-pub data Roster { pilot: Text, utc_offset: UtcOffset, jobs: List<Job> }
+// One pilot's jobs, in any order.
+pub data Roster { pilot: Text, jobs: List<Job> }
 
 // What the old check calls duty.
 pub fn Job.without_journey(self) -> Span { Span { start: @start, end: @off_ship } }
 
 // What the new check calls duty.
 pub fn Job.with_journey(self) -> Span { Span { start: @start, end: @home } }
+
+pub fn Job.is_on_ship_in(self, window: Span) -> Bool {
+  @start < window.end and window.start < @off_ship
+}
 
 // Whether the records have the pilot on a job in this minute, or on the journey home from one.
 pub spec fn is_on_duty(jobs: [Job], minute: Int) -> Bool {

@@ -6,18 +6,20 @@
 #include "rest.h"
 #include "stet.h"
 
-// The caller frees the copy.
-static struct rest_span *copy_spans(SpanList spans) {
-  struct rest_span *copy = calloc(spans.size, sizeof *copy);
-  if (!copy && spans.size > 0) abort();
-  for (size_t i = 0; i < spans.size; i++) {
-    copy[i] = (struct rest_span){.start = spans.data[i].start, .end = spans.data[i].end};
-  }
-  return copy;
+// The caller frees the items.
+static void *allocate(size_t count, size_t size) {
+  void *items = calloc(count, size);
+  if (!items && count > 0) abort();
+  return items;
+}
+
+static struct rest_span to_rest_span(Span span) {
+  return (struct rest_span){.start = span.start, .end = span.end};
 }
 
 static SpanList legacy_build_periods(SpanList jobs) {
-  struct rest_span *spans = copy_spans(jobs);
+  struct rest_span *spans = allocate(jobs.size, sizeof *spans);
+  for (size_t i = 0; i < jobs.size; i++) spans[i] = to_rest_span(jobs.data[i]);
   size_t period_count = rest_build_periods(spans, jobs.size);
 
   SpanList periods = {0};
@@ -29,12 +31,20 @@ static SpanList legacy_build_periods(SpanList jobs) {
   return periods;
 }
 
-static ShortDayOrNone legacy_find_short_day(SpanList jobs, int64_t utc_offset, int64_t min_rest) {
-  struct rest_span *spans = copy_spans(jobs);
-  size_t period_count = rest_build_periods(spans, jobs.size);
+static ShortDayOrNone legacy_find_short_day(ShipTimeList on_ships, int64_t min_rest) {
+  struct rest_job *jobs = allocate(on_ships.size, sizeof *jobs);
+  struct rest_span *periods = allocate(on_ships.size, sizeof *periods);
+  for (size_t i = 0; i < on_ships.size; i++) {
+    periods[i] = to_rest_span(on_ships.data[i].span);
+    jobs[i] = (struct rest_job){.span = periods[i], .utc_offset = on_ships.data[i].utc_offset};
+  }
+  size_t period_count = rest_build_periods(periods, on_ships.size);
 
   struct rest_day day = {0};
-  bool is_found = rest_find_short_day(spans, period_count, utc_offset, min_rest, &day);
-  free(spans);
-  return (ShortDayOrNone){.is_some = is_found, .value = {.midnight = day.midnight, .rest = day.rest}};
+  bool is_found = rest_find_short_day(jobs, on_ships.size, periods, period_count, min_rest, &day);
+  free(periods);
+  free(jobs);
+
+  ShortDay short_day = {.midnight = day.midnight, .utc_offset = day.utc_offset, .rest = day.rest};
+  return (ShortDayOrNone){.is_some = is_found, .value = short_day};
 }

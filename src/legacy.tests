@@ -26,19 +26,24 @@ test "the periods hold just the minutes of the jobs" (drawn: List<(i8, Small)>) 
   for at in 1..periods.size { expect periods[at - 1].end < periods[at].start }
 }
 
+fn short_day_on_clock(jobs: [Span], utc_offset: UtcOffset, min_rest: DayMinutes) -> ShortDay? {
+  Legacy.find_short_day(jobs.map(span => ShipTime { span, utc_offset }), min_rest)
+}
+
 test "a calendar day needs the minimum and no more" {
-  expect Legacy.find_short_day([minutes(0, 840)], 0, 600) is none
-  expect Legacy.find_short_day([minutes(0, 841)], 0, 600) == ShortDay { midnight: 0, rest: 599 }
-  expect Legacy.find_short_day([], 0, 1440) is none
+  expect short_day_on_clock([minutes(0, 840)], 0, 600) is none
+  expect short_day_on_clock([minutes(0, 841)], 0, 600)
+    == ShortDay { midnight: 0, utc_offset: 0, rest: 599 }
+  expect short_day_on_clock([], 0, 1440) is none
 }
 
 test "the daily check misses 28 hours of duty if midnight falls in the middle" {
   jobs = [minutes(600, 2280)]
-  expect Legacy.find_short_day(jobs, 0, 600) is none
-  expect Legacy.find_short_day(jobs, 60, 600) == ShortDay { midnight: 1380, rest: 540 }
+  expect short_day_on_clock(jobs, 0, 600) is none
+  expect short_day_on_clock(jobs, 60, 600) == ShortDay { midnight: 1380, utc_offset: 60, rest: 540 }
 }
 
-test "the daily check agrees with counting each day's minutes" (
+test "on one clock, the daily check agrees with counting each day's minutes" (
   drawn: List<(i8, Small)>,
   utc_offset: UtcOffset,
   min_rest: DayMinutes,
@@ -51,9 +56,9 @@ test "the daily check agrees with counting each day's minutes" (
       if not jobs.any(job => job.start <= minute < job.end) { rest += 1 }
     }
 
-    ShortDay { midnight, rest }
+    ShortDay { midnight, utc_offset, rest }
   })
 
-  expect Legacy.find_short_day(jobs, utc_offset, min_rest)
+  expect short_day_on_clock(jobs, utc_offset, min_rest)
     == days.first_where(day => day.rest < min_rest)
 }

@@ -259,7 +259,6 @@ fn expected_rosters(rows: [(Writing, Job)]) -> List<Roster> {
     (earliest, _) = own.sorted_by(((writing, job)) => (job.start, writing.start_offset))[0]
     Roster {
       pilot: earliest.name(),
-      utc_offset: earliest.start_offset,
       jobs: own.map(((writing, job)) => Job { ..job, utc_offset: writing.start_offset }),
     }
   })
@@ -391,7 +390,7 @@ test "wrong periods for any roster give exit code 3, and no verdict on anyone" w
 }
 
 test "a short day that the records don't have gives exit code 3 and no verdict" with scenarios {
-  Legacy.find_short_day.answer_next(ShortDay { midnight: -60, rest: 0 })
+  Legacy.find_short_day.answer_next(ShortDay { midnight: -60, utc_offset: 60, rest: 0 })
   with_tool(() => {
     expect run_command("jobs.csv --all") == CommandResult {
       exit_code: 3,

@@ -62,14 +62,11 @@ fn read_header(edit reader: csv.Reader) -> List<Text> {
   headings
 }
 
+// The pilot's name is spelled as in their earliest job.
 fn roster_of(records: [Record]) -> Roster {
   earliest = records.min_by(record => (record.job.start, record.job.utc_offset))
     else panic("a pilot is only known from a record")
-  Roster {
-    pilot: earliest.pilot,
-    utc_offset: earliest.job.utc_offset,
-    jobs: records.map(record => record.job),
-  }
+  Roster { pilot: earliest.pilot, jobs: records.map(record => record.job) }
 }
 
 fn read_record(reader: csv.Reader, headings: [Text]) -> (names.Key, Record) {

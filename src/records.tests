@@ -15,10 +15,9 @@ test "each pilot's records make one roster, however the name is typed" {
     Job { line: 4, start: 60, off_ship: 120, home: 150, utc_offset: 60 },
   ]
   expect rosters == [
-    Roster { pilot: "Ann Lee", utc_offset: 60, jobs: anns },
+    Roster { pilot: "Ann Lee", jobs: anns },
     Roster {
       pilot: "Bo",
-      utc_offset: 0,
       jobs: [Job { line: 3, start: -60, off_ship: 1, home: 6, utc_offset: 0 }],
     },
   ]
@@ -115,10 +114,10 @@ test "a record's line is the one that it begins on, after blank lines and cells 
   expect read_rosters(text)[0].jobs.map(job => job.line) == [3, 6]
 }
 
-test "a roster's clock doesn't depend on the order of jobs that tie for earliest" {
-  east = "Ann,1970-01-01T02:00+02:00,1970-01-01T01:00Z,0"
+test "a pilot's spelling doesn't depend on the order of jobs that tie for earliest" {
+  east = "ANN,1970-01-01T02:00+02:00,1970-01-01T01:00Z,0"
   west = "Ann,1970-01-01T01:00+01:00,1970-01-01T02:00Z,0"
-  expect read_rows(each([east, west], [west, east]))[0].utc_offset == 60
+  expect read_rows(each([east, west], [west, east]))[0].pilot == "Ann"
 }
 
 test "a job across a clock change has its real length, and the clock of its start" {
@@ -169,7 +168,7 @@ test "a file is read if it has each needed column once, whatever else it has" (
     expect read_rosters(text) fails BadRecord { problem: :repeated_column, .. }
   } else {
     job = Job { line: 2, start: 0, off_ship: 60, home: 67, utc_offset: 0 }
-    expect read_rosters(text) == [Roster { pilot: "Ann", utc_offset: 0, jobs: [job] }]
+    expect read_rosters(text) == [Roster { pilot: "Ann", jobs: [job] }]
   }
 }
 

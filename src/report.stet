@@ -32,7 +32,7 @@ fn verdicts_text(roster: Comparison, rules: Rules) -> Text {
   (daily, rolling) = (verdict(roster.passes_daily()), verdict(roster.passes_rolling()))
   var text = "{pilot}: {daily} the daily check, {rolling} the rolling check\n"
   if roster.short_day is some(day) {
-    date = format_time("%F (UTC%:z)", day.midnight, roster.utc_offset)
+    date = format_time("%F (UTC%:z)", day.midnight, day.utc_offset)
     text.add("  Calendar day {date}\n    {fault_text(:too_little_rest(day.rest), rules)}\n")
   }
 

@@ -4,7 +4,7 @@ import ./samples { DrawnJob, DrawnRules, job_between, jobs_of, on_clock, rules_o
 
 fn judged(pilot: Str, jobs: [Job]) -> Comparison {
   numbered = List.filled_by(jobs.size, at => Job { ..jobs[at], line: at + 2 })
-  Comparison.of(Roster { pilot, utc_offset: -210, jobs: on_clock(numbered, -210) }, Rules {})
+  Comparison.of(Roster { pilot, jobs: on_clock(numbered, -210) }, Rules {})
 }
 
 fn render(comparisons: [Comparison], rules: Rules, lists_all: Bool) -> Text {
@@ -50,7 +50,7 @@ test "every window, line number, time and total is the model's" (
   limits: DrawnRules,
   utc_offset: UtcOffset,
 ) {
-  roster = Roster { pilot: "Ann", utc_offset, jobs: on_clock(jobs_of(drawn), utc_offset) }
+  roster = Roster { pilot: "Ann", jobs: on_clock(jobs_of(drawn), utc_offset) }
   rules = rules_of(limits)
   expect render([Comparison.of(roster, rules)], rules, true)
     == expected_report([roster], rules, true)

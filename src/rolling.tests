@@ -1,5 +1,5 @@
 import ./jobs { Job }
-import ./legacy { Legacy }
+import ./legacy { Legacy, ShipTime }
 import ./model
 import ./samples { DrawnJob, DrawnRules, job_between, jobs_of, minutes, rules_of, shifted }
 import ./spans { UtcOffset }
@@ -85,7 +85,7 @@ test "a roster that passes also passes the old check" (
 ) {
   (jobs, rules) = (jobs_of(drawn), rules_of(limits))
   if breaches_of(jobs, rules).is_empty() {
-    on_ships = jobs.map(job => job.without_journey())
-    expect Legacy.find_short_day(on_ships, utc_offset, rules.min_rest) is none
+    on_ships = jobs.map(job => ShipTime { span: job.without_journey(), utc_offset })
+    expect Legacy.find_short_day(on_ships, rules.min_rest) is none
   }
 }
