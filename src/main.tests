@@ -1,7 +1,7 @@
 // These tests run the real main, and the real C code, on a simulated machine.
 import random
 import sim
-import server/scenarios { CommandResult, run_command, start_command }
+import server/scenarios { CommandResult, run_command, start_command, write_file }
 import ./jobs { Job, Roster }
 import ./legacy { Legacy, ShortDay }
 import ./model
@@ -349,6 +349,46 @@ test "bad input gets a message and no verdict" with scenarios {
     expect run_command("", input: [0xff]) == refused("the records aren't in UTF-8")
     expect run_command("jobs.csv --min-rest 1441").exit_code == 2
     expect run_command("jobs.csv --max-pieces 0").exit_code == 2
+  })
+}
+
+test "two ditto marks don't hide the job between them" with scenarios {
+  in_the_middle = "pilot,ship,start,end,journey_home\n"
+    + "Ann,\",2027-01-04T00:00Z,2027-01-04T08:00Z,0\n"
+    + "Ann,\",2027-01-04T08:00Z,2027-01-04T16:00Z,0\n"
+  at_the_end = "pilot,start,end,journey_home,ship\r\n"
+    + "Ann,2027-01-04T00:00Z,2027-01-04T08:00Z,0,\"\r\n"
+    + "Ann,2027-01-04T08:00Z,2027-01-04T16:00Z,0,\"\r\n"
+  expected =
+    refused("line 2: an opening quote before a comma or a line ending looks like a ditto mark")
+  with_tool(() => {
+    expect run_command("", input: in_the_middle) == expected
+    write_file("jobs.csv", at_the_end)
+    expect run_command("jobs.csv") == expected
+  })
+}
+
+test "a remark may have several lines, or begin with a comma" with scenarios {
+  input = "pilot,remark,start,end,journey_home\n"
+    + "Ann,\"Fog,\nwaited\",2027-01-04T00:00Z,2027-01-04T08:00Z,0\n"
+    + "Ann,\", late\",2027-01-04T08:00Z,2027-01-04T16:00Z,0\n"
+  stdout = """
+    Ann: fails the daily check, fails the rolling check
+      Calendar day 2027-01-04 (UTC+00:00)
+        Too little rest: 480 min, where 600 are required
+      Window 2027-01-03 16:00 to 2027-01-04 16:00 (UTC+00:00)
+        Too little rest: 480 min, where 600 are required
+        line 2    480  2027-01-04 00:00 to 2027-01-04 08:00
+        line 4    480  2027-01-04 08:00 to 2027-01-04 16:00
+        all duty  960
+        rest 1    480  2027-01-03 16:00 to 2027-01-04 00:00
+        all rest  480  in 1 piece
+
+    1 roster: 0 judged differently, 1 failing both, 0 passing both
+
+    """
+  with_tool(() => {
+    expect run_command("--all", input: input) == CommandResult { exit_code: 1, stdout }
   })
 }
 
