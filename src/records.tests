@@ -187,7 +187,14 @@ test "a missing column is reported on the header's own line" {
   expect read_rosters("\n\npilot,start,end\n") fails BadRecord { line: 3, .. }
 }
 
-type Mistake = lost_column | repeated_column | blank_name | bad_time | lost_cell | extra_cell
+type Mistake =
+  | lost_column
+  | repeated_column
+  | blank_name
+  | bad_time
+  | lost_cell
+  | extra_cell
+  | ditto_marks
 
 fn refused_line(text: Str) -> Int? {
   _ = read_rosters(text) catch e {
@@ -216,10 +223,74 @@ test "a refusal names the line on which the bad row begins" (mistake: Mistake, s
     :bad_time => record.replace("Z", "")
     :lost_cell => record.replace("Ann,", "")
     :extra_cell => "{record},"
+    :ditto_marks => record.replace("fog,", "")
   }
 
   text = "{before}{bad_row}\n{record}\n".replace("\n", each("\n", "\r\n"))
   expect refused_line(text) == before.count("\n") + 1
+}
+
+// A header and five records, with other columns before, among and after the needed ones.
+fn full_sheet() -> List<List<Text>> {
+  layout = [Column.port_name, :pilot, :start, :port_name, :unnamed, :end, :journey_home, :port_name]
+  record = layout.map(column => "{column.cell}")
+  [layout.map(column => "{column.heading}")] + List.filled(5, record)
+}
+
+fn sheet_text(sheet: [List<Text>], line_ending: Str) -> Text {
+  sheet.map(row => row.join(",")).join(line_ending)
+}
+
+type SheetRow = Int where 0 <= it < 6
+type SheetColumn = Int where 0 <= it < 8
+
+test "wherever ditto marks are typed, a file is refused or has all of its records" (
+  column: SheetColumn,
+  rows: List<SheetRow>,
+  elsewhere: List<(SheetRow, SheetColumn)>,
+) {
+  var sheet = full_sheet()
+  for row in rows { sheet[row][column] = "\"" }
+  for (row, other_column) in elsewhere.first_items(each(0, 2, 9)) {
+    sheet[row][other_column] = "\""
+  }
+
+  line_ending = each("\n", "\r\n")
+  text = sheet_text(sheet, line_ending) + each("", line_ending)
+  rosters = read_rosters(text) catch _ { return }
+  expect rosters.flat_map(roster => roster.jobs.map(job => job.line)) == [2, 3, 4, 5, 6]
+}
+
+// What a quoted cell can hold, as it's written in the file.
+table Piece | written: Str {
+  comma     | ","
+  lf        | "\n"
+  crlf      | "\r\n"
+  bare_cr   | "\rx"
+  space     | " "
+  quote     | "\"\""
+  word      | "fog"
+}
+
+test "a quoted cell is taken for a ditto mark just if it spans lines and begins as one would" (
+  first: Piece,
+  others: List<Piece>,
+  row: SheetRow,
+  column: SheetColumn,
+) {
+  var sheet = full_sheet()
+  pieces = [first] + others
+  sheet[row][column] = "\"{pieces.map(piece => piece.written).join("")}\""
+  is_ditto = first is :comma | :lf | :crlf and pieces.any(piece => piece is :lf | :crlf)
+
+  var message = ""
+  _ = read_rosters(sheet_text(sheet, each("\n", "\r\n"))) catch e { message = "{e}" }
+  expect message.contains("ditto mark") == is_ditto
+  if is_ditto {
+    expect message.starts_with("line {row + 1}: ")
+  } else if full_sheet()[0][column] == "port" {
+    expect message == ""
+  }
 }
 
 test "the first and last minutes that a record can have" {
