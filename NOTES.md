@@ -62,6 +62,9 @@
 - "Too many pieces" is only reported if the total is enough.
 - One bad record stops the run, with no verdict on anyone. A blank journey home is bad, and not 0.
   Times have to be whole minutes, in the years 1 to 9998.
+- In any column, and in the header too, a quoted cell is refused as a ditto mark if it holds a line
+  ending and begins with a comma or a line ending (LF or CRLF). The message names the line on which
+  its row begins. A row that isn't valid CSV, as with just one ditto mark, is refused for that.
 - Each of the four columns has to be in the header just once, in any case. Others may share a name.
 - There's no verdict on anyone either if the C module crashes, or if its periods or a day that it
   fails don't match the records.

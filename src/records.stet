@@ -31,6 +31,14 @@ pub BadRecord is Shown {
   fn text(self) -> Text { "line {@line}: {@column} {@problem.message}" }
 }
 
+pub data DittoMark { line: Size }
+
+pub DittoMark is Shown {
+  fn text(self) -> Text {
+    "line {@line}: an opening quote before a comma or a line ending looks like a ditto mark"
+  }
+}
+
 // Returns the rosters in the order in which their pilots first appear.
 pub fn read_rosters(text: Str) -> List<Roster> {
   // A named_reader would refuse two columns of one name, even if both are to be ignored.
@@ -38,7 +46,7 @@ pub fn read_rosters(text: Str) -> List<Roster> {
   headings = read_header(edit reader)
 
   var by_pilot = Map<names.Key, List<Record>>()
-  while reader.next() {
+  while next_row(edit reader) {
     (key, record) = read_record(reader, headings)
     by_pilot.get_or_insert(key, []).push(record)
   }
@@ -46,8 +54,26 @@ pub fn read_rosters(text: Str) -> List<Roster> {
   by_pilot.map((_, records) => roster_of(records))
 }
 
+// Returns false if no rows are left.
+fn next_row(edit reader: csv.Reader) -> Bool {
+  if not reader.next() { return false }
+  if reader.row.any(looks_like_ditto) { fail DittoMark { line: reader.line } }
+  true
+}
+
+// A " that's typed for "the same again" opens a quoted cell, which takes in all the records up to
+// the next one. Only a quoted cell can hold a comma or a line ending.
+fn looks_like_ditto(cell: Str) -> Bool {
+  cell.has('\n') and (cell[0] is ',' | '\n' or cell.starts_with("\r\n"))
+}
+
 fn read_header(edit reader: csv.Reader) -> List<Text> {
-  headings = if reader.next() { reader.row.map(name => name.trim().lower_ascii()) } else { [] }
+  headings = if next_row(edit reader) {
+    reader.row.map(name => name.trim().lower_ascii())
+  } else {
+    []
+  }
+
   for column in columns {
     count = headings.count(heading => heading == column)
     if count == 0 {

@@ -81,12 +81,17 @@ fn retyped(name: Str, edit rng: random.Rng) -> Text {
   text
 }
 
+// A cell that began with a line ending would be refused as a ditto mark, so that one gets a space.
+fn quoted(name: Str) -> Text {
+  if name.starts_with("\n") or name.starts_with("\r\n") { "\" {name}\"" } else { "\"{name}\"" }
+}
+
 test "each pilot gets one roster, of all their records and nobody else's" (seed: u64) {
   var rng = random.new(seed), rows = List<Text>(), journeys_by_pilot = Map<Int, List<Int>>()
   for journey in 0..30 {  // The journey's length tells the records apart.
     pilot = rng.below(pilots.size)
     name = retyped(if rng.chance(0.5) { pilots[pilot].0 } else { pilots[pilot].1 }, edit rng)
-    rows.push("\"{name}\",1970-01-01T00:00Z,1970-01-01T01:00Z,{journey}")
+    rows.push("{quoted(name)},1970-01-01T00:00Z,1970-01-01T01:00Z,{journey}")
     journeys_by_pilot.get_or_insert(pilot, []).push(journey)
   }
 
@@ -97,7 +102,8 @@ test "each pilot gets one roster, of all their records and nobody else's" (seed:
 
 test "a name that leaves no mark is blank" (seed: u64) {
   var rng = random.new(seed)
-  expect refusal("\"{filler(edit rng)}\",1970-01-01T00:00Z,1970-01-01T01:00Z,0") == "2 pilot blank"
+  expect refusal("{quoted(filler(edit rng))},1970-01-01T00:00Z,1970-01-01T01:00Z,0")
+    == "2 pilot blank"
 }
 
 test "a record's line is the one that it begins on, after blank lines and cells of several" {
@@ -200,6 +206,7 @@ fn refused_line(text: Str) -> Int? {
   _ = read_rosters(text) catch e {
     return match e {
       BadRecord(bad) => bad.line
+      DittoMark(bad) => bad.line
       csv.ParseError(bad) => bad.line
     }
   }
