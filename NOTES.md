@@ -14,12 +14,19 @@
    never turns a roster that fails the daily check into one that passes.
 8. No rolling verdict depends on a clock. If all of a roster's starts have one offset, each of its
    days is judged, and all of its report is printed, on that clock.
+9. A start is listed for a new job just if it's from TIME to 24 hours later, the job and its journey
+   home share no minute with the pilot's duty, and with the job added, every rolling day that holds
+   a minute of it or its journey home passes.
+10. A pilot who passes the rolling check still passes with the job recorded at any listed start. At
+    any other possible start, they'd fail it or be in two places at once.
+11. More work never gives a pilot a start that they didn't have.
+12. Shifting the records and TIME together shifts every start by as much.
 
 ## Other rules
 - A roster is all of one pilot's records. Names are one pilot if they differ only in case, spacing,
   invisible characters, the kind of apostrophe or hyphen, or a letter's form, such as full width.
   I, i, İ and ı are one letter. Otherwise accents count. A name with nothing to see is blank.
-- Rosters are listed in the order in which their pilots first appear.
+- The comparison lists rosters in the order in which their pilots first appear.
 - A roster is judged as a whole. One that fails both checks in January is only listed with `--all`,
   even if it has a breach in February that the daily check misses.
 - The time before a roster's first job and after its last is rest. So a file should begin a day
@@ -53,3 +60,14 @@
 - Each of the four columns has to be in the header just once, in any case. Others may share a name.
 - There's no verdict on anyone either if the C module crashes, or if its periods or a day that it
   fails don't match the records.
+
+### For a new job
+- Pilots with the same first start go by when they last got home before it, which may be from a job
+  that's booked after TIME. One with no duty before it comes first. Other ties, and the pilots with
+  no start, go by first appearance.
+- The breach that `--why` shows ends with its spell of work, as any breach does. So if that spell is
+  a long booked one, its window may have no minute of the new job.
+- The new job's clock is TIME's offset. A breach whose last minute is a booked job's is printed on
+  that job's clock, though the starts are on TIME's.
+- The daily check plays no part. Periods that don't match the records still stop the run.
+- With no records, nobody can start on time, so the exit code is 1.
