@@ -5,7 +5,7 @@
 // its end for any that it loses at its start.
 import ./periods { Periods, have_gaps, is_covered }
 import ./rest_rules { Fault, Rules }
-import ./spans { Span, minutes_per_day }
+import ./spans { Minute, Span, minutes_per_day }
 import ./windows { day_passes, is_resting, spell_lasts }
 
 // A rolling day that breaks the rules, with the parts of it that count as rest.
@@ -114,7 +114,7 @@ fn judge_day(periods: Periods, last: Size, rules: Rules) -> Breach? {
 
   end = periods.spans[last].end
   window = Span { start: end - minutes_per_day, end }
-  rests = rests_in(periods, window, last, rules.min_gap)
+  rests = rests_in(periods, window, rules.min_gap)
   faults = rules.faults(rests.map(rest => rest.length()))
 
   spec pieces = windows.pieces(periods.spans, rules.min_gap, window.start, end)
@@ -126,16 +126,40 @@ fn judge_day(periods: Periods, last: Size, rules: Rules) -> Breach? {
   if faults.is_empty() { none } else { Breach { window, rests, faults } }
 }
 
+// Of the days that hold a minute of `duty`, returns the end of one that breaks a rule. `duty` has
+// to be part of a period.
+pub fn find_failing_day(periods: Periods, duty: Span, rules: Rules) -> Minute? {
+  spans = periods.spans
+  last_end = duty.end + minutes_per_day - 1
+  for at in spans.partition_point(span => span.end <= duty.start)..spans.size {
+    end = spans[at].end
+    if end >= last_end { break }
+    if has_rest_before(periods, at + 1, rules.min_gap) and not passes_day(periods, end, rules) {
+      return end
+    }
+  }
+
+  // The last day may end partway through a spell, whose own end is too late to count.
+  if passes_day(periods, last_end, rules) { none } else { last_end }
+}
+
+// Judges the day that ends at this minute, on duty or not.
+pub fn passes_day(periods: Periods, end: Minute, rules: Rules) -> Bool {
+  rests = rests_in(periods, Span { start: end - minutes_per_day, end }, rules.min_gap)
+  pieces = rests.map(rest => rest.length())
+  ends_in_rest = rests.last() is some(last) and last.end == end
+  if ends_in_rest { pieces.sum() >= rules.min_rest } else { rules.faults(pieces).is_empty() }
+}
+
 // The time before the first period and after the last is taken to be rest.
 fn has_rest_before(periods: Periods, at: Size, min_gap: Int) -> Bool {
   spans = periods.spans
   at == 0 or at >= spans.size or spans[at].start - spans[at - 1].end >= min_gap
 }
 
-// Returns the rests in a window that ends with the period at `last`. A gap is judged by its whole
-// length, even where the window cuts it.
-fn rests_in(periods: Periods, window: Span, last: Size, min_gap: Int) -> List<Span> {
-  require last < periods.spans.size and window.end == periods.spans[last].end
+// Returns the rests in a window. A gap is judged by its whole length, even where the window cuts
+// it.
+fn rests_in(periods: Periods, window: Span, min_gap: Int) -> List<Span> {
   spec pieces = windows.pieces(periods.spans, min_gap, window.start, window.end)
   claim result.map(rest => rest.end - rest.start) == pieces.filter(piece => piece != 0)
   claim are_rest(result, periods.spans, min_gap)
@@ -143,6 +167,7 @@ fn rests_in(periods: Periods, window: Span, last: Size, min_gap: Int) -> List<Sp
 
   spans = periods.spans
   first = spans.partition_point(span => span.start <= window.start)
+  last = spans.partition_point(span => span.end < window.end)
   var rests = List<Span>()
   for at in first..last + 1 {
     invariant rests.map(rest => rest.end - rest.start) == pieces[..at].filter(piece => piece != 0)
@@ -158,8 +183,8 @@ fn rests_in(periods: Periods, window: Span, last: Size, min_gap: Int) -> List<Sp
 
     if has_rest_before(periods, at, min_gap) {
       start = if at == 0 { window.start } else { max(window.start, spans[at - 1].end) }
-
-      rests.push(Span { start, end: spans[at].start })
+      end = if at == spans.size { window.end } else { min(window.end, spans[at].start) }
+      rests.push(Span { start, end })
     }
   }
 

@@ -89,3 +89,31 @@ test "a roster that passes also passes the old check" (
     expect Legacy.find_short_day(on_ships, rules.min_rest) is none
   }
 }
+
+test "any one day is judged as the model judges it" (drawn: List<DrawnJob>, limits: DrawnRules) {
+  (jobs, rules) = (jobs_of(drawn), rules_of(limits))
+  periods = Periods.build(jobs)
+  var failing = List<Int>()
+  for end in -3000..5000 {
+    if not passes_day(periods, end, rules) { failing.push(end) }
+  }
+
+  expect failing == model.failing_ends(jobs, rules)
+}
+
+test "a failing day is found just if one holds a minute of the job" (
+  drawn: List<DrawnJob>,
+  limits: DrawnRules,
+) {
+  (jobs, rules) = (jobs_of(drawn), rules_of(limits))
+  periods = Periods.build(jobs)
+  all_failing = model.failing_ends(jobs, rules)
+  for job in jobs {
+    failing = all_failing.filter(end => job.start < end and end - 1440 < job.home)
+    if find_failing_day(periods, job.with_journey(), rules) is some(end) {
+      expect failing.has(end)
+    } else {
+      expect failing.is_empty()
+    }
+  }
+}
