@@ -25,20 +25,38 @@ pub fn all_rests(jobs: [Job], min_gap: Int) -> List<(Int, Int)> {
   rests
 }
 
+fn breaks_a_rule(rests: [(Int, Int)], end: Int, rules: Rules) -> Bool {
+  pieces = rests.map(((from, to)) => max(min(to, end) - max(from, end - 1440), 0)).sorted()
+  is_resting = rests.any(((from, to)) => from < end <= to)
+  is_broken = not pieces.any(piece => piece >= rules.min_unbroken)
+    or pieces.last_items(rules.max_pieces).sum() < rules.min_rest
+  pieces.sum() < rules.min_rest or (is_broken and not is_resting)
+}
+
 // Returns the end of each window that breaks a rule.
 pub fn failing_ends(jobs: [Job], rules: Rules) -> List<Int> {
   rests = all_rests(jobs, rules.min_gap)
   (first_minute, last_minute) = extent(jobs, rules.min_gap)
   var ends = List<Int>()
   for end in first_minute + 1440..=last_minute {
-    pieces = rests.map(((from, to)) => max(min(to, end) - max(from, end - 1440), 0)).sorted()
-    is_resting = rests.any(((from, to)) => from < end <= to)
-    is_broken = not pieces.any(piece => piece >= rules.min_unbroken)
-      or pieces.last_items(rules.max_pieces).sum() < rules.min_rest
-    if pieces.sum() < rules.min_rest or (is_broken and not is_resting) { ends.push(end) }
+    if breaks_a_rule(rests, end, rules) { ends.push(end) }
   }
 
   ends
+}
+
+// Whether the pilot is allowed the new job at the time that it has.
+pub fn is_allowed(jobs: [Job], new_job: Job, rules: Rules) -> Bool {
+  for minute in new_job.start..new_job.home {
+    if jobs.any(job => job.start <= minute < job.home) { return false }
+  }
+
+  rests = all_rests(jobs + [new_job], rules.min_gap)
+  for first_minute in new_job.start - 1439..new_job.home {
+    if breaks_a_rule(rests, first_minute + 1440, rules) { return false }
+  }
+
+  true
 }
 
 pub fn rest_starts(jobs: [Job], rules: Rules) -> List<Int> {

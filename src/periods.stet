@@ -46,6 +46,29 @@ pub fn Periods.build(jobs: [Job]) -> Periods {
   Periods { spans }
 }
 
+// Returns the periods with this duty added. It joins any that it overlaps or touches.
+pub fn Periods.with_duty(self, duty: Span) -> Periods {
+  first = @spans.partition_point(span => span.end < duty.start)
+  after = @spans.partition_point(span => span.start <= duty.end)
+  joined = if first == after {
+    duty
+  } else {
+    Span { start: min(duty.start, @spans[first].start), end: max(duty.end, @spans[after - 1].end) }
+  }
+
+  var spans = List<Span>()
+  spans.reserve(@spans.size + 1)
+  spans.extend(@spans[..first])
+  spans.push(joined)
+  spans.extend(@spans[after..])
+  Periods { spans }
+}
+
+pub fn Periods.overlap(self, duty: Span) -> Bool {
+  next = @spans.partition_point(span => span.end <= duty.start)
+  next < @spans.size and @spans[next].start < duty.end
+}
+
 fn are_apart(spans: [Span]) -> Bool {
   claim result == have_gaps(spans)
 

@@ -27,3 +27,12 @@ test "periods that lose, invent, split or reorder duty are refused" {
   expect_refused([minutes(0, 10), minutes(10, 20), minutes(30, 40)])
   expect_refused([minutes(30, 40), minutes(0, 20)])
 }
+
+test "added duty gives the periods that the C module builds with it" (
+  drawn: List<DrawnJob>,
+  extra: DrawnJob,
+) {
+  (jobs, added) = (jobs_of(drawn), jobs_of([extra]))
+  expect Periods.build(jobs).with_duty(added[0].with_journey()).spans
+    == Periods.build(jobs + added).spans
+}

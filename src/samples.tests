@@ -78,3 +78,23 @@ pub fn likely_rules(edit rng: random.Rng) -> Rules {
     min_gap: rng.between(1, 120),
   }
 }
+
+// Some jobs in the days around minute 0. They're often short and close together, so that gaps fall
+// on both sides of the minimum.
+pub fn days_of_jobs(edit rng: random.Rng) -> List<Job> {
+  (longest_job, longest_gap) = (rng.between(1, 600), rng.between(30, 1800))
+  var jobs = List<Job>(), start = rng.between(-2500, 500)
+  while start < 4500 {
+    job = job_between(start, start + rng.between(1, longest_job), journey: rng.below(3) * 15)
+    jobs.push(Job { ..job, line: jobs.size + 2 })
+    start = job.home + if rng.chance(0.2) { rng.between(300, 1200) } else { rng.below(longest_gap) }
+  }
+
+  jobs
+}
+
+// A new job that's wanted at minute 0.
+pub fn likely_new_job(edit rng: random.Rng) -> Job {
+  longest = [5, 120, 480, 840][rng.below(4)]
+  job_between(0, rng.between(1, longest), journey: rng.below(3) * 20)
+}
