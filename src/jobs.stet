@@ -2,7 +2,7 @@
 import ./spans { Minute, Span, UtcOffset }
 
 pub data Job {
-  line: Size,  // the record's line in its file
+  line: Size?,  // the record's line in its file, or none for a new job that's being tried
   start: Minute,
   off_ship: Minute,
   home: Minute,

@@ -3,17 +3,23 @@ import cli
 import io
 import system
 import tasks
+import unicode
+import ./availability { Availability }
 import ./comparison { Comparison }
 import ./daily { WrongDay }
+import ./jobs { Job, Roster }
 import ./periods { WrongPeriods }
-import ./records
+import ./records { WrittenTime }
 import ./report
 import ./rest_rules { Positive, Rules }
-import ./spans { DayMinutes }
+import ./spans { DayMinutes, minutes_per_day }
 
 const usual = Rules {}
 
-// Lists the pilots' rosters that the daily rest check and the rolling one judge differently.
+type JobMinutes = Int where 1 <= it <= minutes_per_day
+
+// Lists the pilots' rosters that the daily rest check and the rolling one judge differently. Given
+// a new job, it says instead who can take it, and when.
 data Options {
   file: cli.File?,  // CSV with the columns pilot, start, end and journey_home
   all: Bool,  // also list the rosters that the checks agree on
@@ -21,25 +27,53 @@ data Options {
   min_unbroken: DayMinutes = usual.min_unbroken,  // how long one piece of it has to be
   max_pieces: Positive = usual.max_pieces,  // how many pieces it may come in
   min_gap: Positive = usual.min_gap,  // the shortest gap that counts as rest
+  job_at: Text?,  // when a new job is wanted, such as 2027-01-08T06:30+01:00
+  job_minutes: JobMinutes?,  // its time on the ship
+  job_home: DayMinutes?,  // the minutes of its journey home
 }
 
 Options is cli.Cli {
   file as "FILE",
   min_rest as "--min-rest MINUTES",
   min_unbroken as "--min-unbroken MINUTES",
-  min_gap as "--min-gap MINUTES"
+  min_gap as "--min-gap MINUTES",
+  job_at as "--job-at TIME"
+}
+
+// Returns the job that the options describe, if any.
+fn Options.new_job(self) -> Job? {
+  if @job_at is none and @job_minutes is none and @job_home is none { return none }
+  if @all {
+    fail Failure.bad_input("--all can't go with --job-at, --job-minutes or --job-home")
+  }
+
+  time = @job_at else fail missing("--job-at")
+  on_ship = @job_minutes else fail missing("--job-minutes")
+  journey = @job_home else fail missing("--job-home")
+  WrittenTime { minute: start, utc_offset } = records.parse_time(unicode.trim(time)) catch problem {
+    fail Failure.bad_input("--job-at {problem.message}")
+  }
+
+  Job { line: none, start, off_ship: start + on_ship, home: start + on_ship + journey, utc_offset }
+}
+
+fn missing(option: Str) -> Failure {
+  :bad_input("{option} is missing: a new job needs --job-at, --job-minutes and --job-home")
 }
 
 // The ways that a run can end without a verdict. Each holds the message for the user.
 type Failure = bad_input(Text) | unfinished(Text)
 
-// Returns whether every roster passes the rolling check.
+// Returns whether every roster passes the rolling check or, given a new job, whether anyone can
+// start it on time.
 fn run(options: Options) -> Bool {
   // If the C module is wrong about one roster, there's no report on anyone.
   claim if Comparison.of failed _ { fails and io.with_stdout never called }
+  claim if Availability.of failed _ { fails and io.with_stdout never called }
 
   Options { min_rest, min_unbroken, max_pieces, min_gap, .. } = options
   rules = Rules { min_rest, min_unbroken, max_pieces, min_gap }
+  new_job = options.new_job()
 
   input = io.reader_or_stdin(options.file?.path()).read_all() catch e {
     fail Failure.bad_input("{e}")
@@ -47,20 +81,32 @@ fn run(options: Options) -> Bool {
 
   text = input.utf8() else fail Failure.bad_input("the records aren't in UTF-8")
   rosters = records.read_rosters(text) catch e { fail Failure.bad_input("{e}") }
-  comparisons = rosters.map(roster => Comparison.of(roster, rules)) catch e {
-    fail Failure.unfinished(match e {
+  {
+    if new_job is some(job) {
+      offer(job, rosters, rules)
+    } else {
+      compare(rosters, rules, options.all)
+    }
+  } catch failure {
+    fail Failure.unfinished(match failure {
       WrongPeriods(_) => "the C module's duty periods don't match the records"
       WrongDay(_) => "the C module's daily check doesn't match the records"
+      io.Error(e) => "the output is incomplete: {e.text()}"
     })
   }
+}
 
-  io.with_stdout(
-    print => report.write(comparisons, rules, options.all, piece => print(piece))
-  ) catch e {
-    fail Failure.unfinished("the output is incomplete: {e.text()}")
-  }
-
+fn compare(rosters: [Roster], rules: Rules, lists_all: Bool) -> Bool {
+  comparisons = rosters.map(roster => Comparison.of(roster, rules))
+  io.with_stdout(print => report.write(comparisons, rules, lists_all, piece => print(piece)))
   comparisons.all(roster => roster.passes_rolling())
+}
+
+fn offer(new_job: Job, rosters: [Roster], rules: Rules) -> Bool {
+  pilots =
+    availability.in_calling_order(rosters.map(roster => Availability.of(roster, new_job, rules)))
+  io.with_stdout(print => report.write_starts(pilots, new_job, piece => print(piece)))
+  pilots.any(pilot => pilot.delay(new_job) == 0)
 }
 
 fn report_error(exit_code: u8, message: Str) -> u8 {
@@ -71,7 +117,7 @@ fn main() -> u8 {
   options = cli.read<Options>("pilot-rest") catch e { return cli.report(e) }
 
   // A call of the C module panics if it crashes, or if a period that it returns has no length.
-  all_pass = tasks.isolated(() => run(options)) catch failure {
+  is_yes = tasks.isolated(() => run(options)) catch failure {
     return match failure {
       Failure(:bad_input(message)) => report_error(2, message)
       Failure(:unfinished(message)) => report_error(3, message)
@@ -79,5 +125,5 @@ fn main() -> u8 {
     }
   }
 
-  if all_pass { 0 } else { 1 }
+  if is_yes { 0 } else { 1 }
 }

@@ -5,16 +5,17 @@ import server/scenarios { CommandResult, run_command, start_command, write_file 
 import ./jobs { Job, Roster }
 import ./legacy { Legacy, ShortDay }
 import ./model
-import ./model_report { expected_report, local_time, offset_text }
+import ./model_report { expected_report, expected_starts, local_time, offset_text }
 import ./samples {
-  DrawnJob, DrawnRules, job_between, jobs_of, likely_rules, minutes, month_of_jobs, rules_of,
-  shifted,
+  DrawnJob, DrawnRules, days_of_jobs, job_between, jobs_of, likely_new_job, likely_rules, minutes,
+  month_of_jobs, moved_to, rules_of, shifted,
 }
 import ./spans { Span, UtcOffset }
 
 const sample: Str = embed "../test/jobs.csv"
 const sample_report: Str = embed "../test/jobs.out"
 const header = "pilot,start,end,journey_home\n"
+const new_job_options = "--job-at 2027-01-05T08:00+01:00 --job-minutes 240 --job-home 45"
 
 fn with_tool(scene: fn()) {
   scenarios.run(main, autostart: false, files: [("jobs.csv", sample)], scene)
@@ -264,6 +265,11 @@ fn expected_rosters(rows: [(Writing, Job)]) -> List<Roster> {
   })
 }
 
+fn rule_options(rules: Rules) -> Text {
+  "--min-rest {rules.min_rest} --min-unbroken {rules.min_unbroken}"
+    + " --max-pieces {rules.max_pieces} --min-gap {rules.min_gap}"
+}
+
 // Gives the command these rows and options, and expects all that it prints to be the model's.
 fn expect_models_report(rows: [(Writing, Job)], rules: Rules, lists_all: Bool) {
   rosters = expected_rosters(rows)
@@ -271,9 +277,7 @@ fn expect_models_report(rows: [(Writing, Job)], rules: Rules, lists_all: Bool) {
   all_pass = stdout.contains(" 0 judged differently, 0 failing both")
 
   input = header + rows.map(((writing, job)) => writing.row(job)).join("")
-  options = "--min-rest {rules.min_rest} --min-unbroken {rules.min_unbroken}"
-    + " --max-pieces {rules.max_pieces} --min-gap {rules.min_gap}"
-    + (if lists_all { " --all" } else { "" })
+  options = rule_options(rules) + (if lists_all { " --all" } else { "" })
   with_tool(() => {
     expect run_command(options, input: input)
       == CommandResult { exit_code: if all_pass { 0 } else { 1 }, stdout }
@@ -420,8 +424,9 @@ FaultyBuilder is Legacy {
 
 test "wrong periods for any roster give exit code 3, and no verdict on anyone" with scenarios {
   with Legacy = FaultyBuilder { slip: each(Slip.all), rosters_before: each(0..5) } {
+    options = each("--all", new_job_options)
     with_tool(() => {
-      expect run_command("jobs.csv --all") == CommandResult {
+      expect run_command("jobs.csv {options}") == CommandResult {
         exit_code: 3,
         stderr: "pilot-rest: the C module's duty periods don't match the records\n",
       }
@@ -452,7 +457,7 @@ test "a builder that crashes gives exit code 3 and no verdict" with scenarios {
   sim.allow_panics(1)
   with Legacy = CrashingBuilder {} {
     with_tool(() => {
-      outcome = run_command("jobs.csv --all")
+      outcome = run_command("jobs.csv {each("--all", new_job_options)}")
       expect (outcome.exit_code, outcome.stdout) == (3, "")
       expect outcome.stderr.contains("pilot-rest: couldn't finish")
     })
@@ -474,5 +479,144 @@ test "a reader that goes away ends the tool with 141" with scenarios {
     process = start_command("jobs.csv")
     process.close_output()
     expect process.wait_for_exit(1m) == 141
+  })
+}
+
+test "a later start can be worse than an earlier one" with scenarios {
+  input = header
+    + "Ann,2027-01-04T18:00+01:00,2027-01-05T06:30+01:00,30\n"
+    + "Bo,2027-01-04T23:00+01:00,2027-01-05T01:00+01:00,30\n"
+    + "Bo,2027-01-05T03:00+01:00,2027-01-05T06:00+01:00,30\n"
+  stdout = """
+    Job of 240 min and 45 min home, wanted at 2027-01-05 08:00 (UTC+01:00)
+    Bo: can start on time
+      Starts 2027-01-05 08:00 to 2027-01-05 12:15
+      Starts 2027-01-05 12:30 to 2027-01-06 08:00
+    Ann: can start 540 min late
+      Starts 2027-01-05 17:00 to 2027-01-06 08:00
+    2 pilots: 1 on time, 1 late, 0 not within 24 hours
+
+    """
+  options = "--job-at 2027-01-05T08:00+01:00 --job-minutes 240 --job-home 45"
+  with_tool(() => {
+    expect run_command(options, input: input) == CommandResult { exit_code: 0, stdout }
+  })
+}
+
+test "nobody can take a job that's too long by itself" with scenarios {
+  input = header + "Ann,2027-01-01T08:00Z,2027-01-01T10:00Z,0\n"
+  stdout = """
+    Job of 800 min and 41 min home, wanted at 2027-01-05 08:00 (UTC+00:00)
+    Ann: can't start within 24 hours
+    1 pilot: 0 on time, 0 late, 1 not within 24 hours
+
+    """
+  options = "--job-at 2027-01-05T08:00Z --job-minutes 800 --job-home 41"
+  with_tool(() => {
+    expect run_command(options, input: input) == CommandResult { exit_code: 1, stdout }
+  })
+}
+
+test "with no records, nobody can start" with scenarios {
+  stdout = "Job of 240 min and 45 min home, wanted at 2027-01-05 08:00 (UTC+01:00)\n"
+    + "0 pilots: 0 on time, 0 late, 0 not within 24 hours\n"
+  with_tool(() => {
+    expect run_command(new_job_options, input: header) == CommandResult { exit_code: 1, stdout }
+  })
+}
+
+test "late pilots tie by time at home, and those with no start by appearance" with scenarios {
+  input = header
+    + "Ann,2027-01-04T00:00Z,2027-01-09T00:00Z,0\n"
+    + "Bo,2027-01-03T00:00Z,2027-01-08T00:00Z,0\n"
+    + "Cy,2027-01-05T08:00Z,2027-01-05T17:00Z,0\n"
+    + "Di,2027-01-04T17:00Z,2027-01-05T07:00Z,0\n"
+  stdout = """
+    Job of 240 min and 0 min home, wanted at 2027-01-05 08:00 (UTC+00:00)
+    Di: can start 540 min late
+      Starts 2027-01-05 17:00 to 2027-01-06 08:00
+    Cy: can start 540 min late
+      Starts 2027-01-05 17:00 to 2027-01-05 22:00
+      Starts 2027-01-05 23:00 to 2027-01-06 08:00
+    Ann: can't start within 24 hours
+    Bo: can't start within 24 hours
+    4 pilots: 0 on time, 2 late, 2 not within 24 hours
+
+    """
+  options = "--job-at 2027-01-05T08:00Z --job-minutes 240 --job-home 0"
+  with_tool(() => {
+    expect run_command(options, input: input) == CommandResult { exit_code: 1, stdout }
+  })
+}
+
+test "a new job's options come together, and a bad one is named" with scenarios {
+  (at, on_ship, home) = ("--job-at 2027-01-05T08:00+01:00", "--job-minutes 240", "--job-home 45")
+  needs = "is missing: a new job needs --job-at, --job-minutes and --job-home"
+  (options, message) = each(
+    ("{at} {on_ship}", "--job-home {needs}"),
+    ("{at} {home}", "--job-minutes {needs}"),
+    ("{on_ship} {home}", "--job-at {needs}"),
+    ("{at}", "--job-minutes {needs}"),
+    ("{on_ship}", "--job-at {needs}"),
+    ("{home}", "--job-at {needs}"),
+    ("{at} {on_ship} {home} --all", "--all can't go with --job-at, --job-minutes or --job-home"),
+    (
+      "--job-at 2027-01-05T08:00 {on_ship} {home}",
+      "--job-at must be a time with its offset, such as 2027-01-08T06:30+01:00",
+    ),
+    ("--job-at 2027-01-05T08:00:30Z {on_ship} {home}", "--job-at must be on a whole minute"),
+    (
+      "--job-at 9999-01-05T08:00Z {on_ship} {home}",
+      "--job-at must stay within the years 1 to 9998",
+    ),
+  )
+  with_tool(() => { expect run_command("jobs.csv {options}") == refused(message) })
+}
+
+test "a new job has 1 to 1440 minutes on the ship, and 0 to 1440 for the journey" with scenarios {
+  with_tool(() => {
+    for bad in [
+      "--job-minutes=0", "--job-minutes=1441", "--job-minutes=4h", "--job-home=-1",
+      "--job-home=1441",
+    ] {
+      outcome = run_command("jobs.csv {new_job_options} {bad}")
+      expect (outcome.exit_code, outcome.stdout) == (2, "")
+      expect outcome.stderr.contains(bad.cut('=').0)
+    }
+
+    for time in ["0001-01-01T00:00Z", "9998-12-31T23:59Z"] {
+      expect run_command("jobs.csv --job-at {time} --job-minutes 1 --job-home 0").exit_code == 0
+      expect run_command("jobs.csv --job-at {time} --job-minutes 1440 --job-home 1440").exit_code
+        == 1
+    }
+  })
+}
+
+// The model tries every window for every start, so this has a few fixed seeds.
+test "mixed records get the model's starts, on any clocks and with any options" with scenarios {
+  set_time_limit(120s)
+  var rng = random.new(each(0..12)), rows = List<(Writing, Job)>()
+  wanted = Era.all[rng.below(4)].minute
+  for pilot in Pilot.all {
+    for job in shifted(days_of_jobs(edit rng), wanted) {
+      (start_offset, end_offset) = (rng.between(-48, 52) * 15, rng.between(-48, 52) * 15)
+      rows.push((Writing { pilot, spelling: :plain, start_offset, end_offset }, job))
+    }
+  }
+
+  rng.shuffle(edit rows)
+  for at in 0..rows.size { rows[at].1.line = at + 2 }
+  utc_offset = rng.between(-48, 52) * 15
+  new_job = Job { ..moved_to(likely_new_job(edit rng), wanted), line: none, utc_offset }
+  rules = likely_rules(edit rng)
+
+  stdout = expected_starts(expected_rosters(rows), new_job, rules)
+  exit_code: u8 = if stdout.contains("can start on time") { 0 } else { 1 }
+  input = header + rows.map(((writing, job)) => writing.row(job)).join("")
+  options = "--job-at {local_time(wanted, utc_offset).replace(" ", "T")}{offset_text(utc_offset)}"
+    + " --job-minutes {new_job.off_ship - wanted} --job-home {new_job.home - new_job.off_ship}"
+    + " {rule_options(rules)}"
+  with_tool(() => {
+    expect run_command(options, input: input) == CommandResult { exit_code, stdout }
   })
 }

@@ -3,6 +3,7 @@
 import ./jobs { Job, Roster }
 import ./model
 import ./rest_rules { Rules }
+import ./samples { moved_to }
 
 data Row { label: Text, minutes: Int, note: Text = "" }
 
@@ -22,6 +23,46 @@ pub fn expected_report(rosters: [Roster], rules: Rules, lists_all: Bool) -> Text
   [neither, one, both] = by_checks_passed
   text.add(if rosters.size == 1 { "1 roster" } else { "{rosters.size} rosters" })
   text + ": {one} judged differently, {neither} failing both, {both} passing both\n"
+}
+
+pub fn expected_starts(rosters: [Roster], new_job: Job, rules: Rules) -> Text {
+  (wanted, utc_offset) = (new_job.start, new_job.utc_offset)
+  var able = List<((Int, Int, Int), Text)>(), unable = List<Text>(), on_time = 0
+  for appearance, roster in rosters {
+    var starts = List<Int>()
+    for start in wanted..=wanted + 1440 {
+      if model.is_allowed(roster.jobs, moved_to(new_job, start), rules) { starts.push(start) }
+    }
+
+    first = starts.first() else {
+      unable.push("{roster.pilot}: can't start within 24 hours\n")
+      continue
+    }
+
+    if first == wanted { on_time += 1 }
+    when = if first == wanted { "on time" } else { "{first - wanted} min late" }
+    earlier = roster.jobs.filter(job => job.start < first)
+    time_at_home = earlier.map(job => first - job.home).min() else Int.max_value()
+    text = "{roster.pilot}: can start {when}\n{runs_text(starts, utc_offset)}"
+    able.push(((first, -time_at_home, appearance), text))
+  }
+
+  pilots = if rosters.size == 1 { "1 pilot" } else { "{rosters.size} pilots" }
+  "Job of {new_job.off_ship - wanted} min and {new_job.home - new_job.off_ship} min home, "
+    + "wanted at {local_time(wanted, utc_offset)} ({clock_name(utc_offset)})\n"
+    + able.sorted().map(((_, text)) => text).join("")
+    + unable.join("")
+    + "{pilots}: {on_time} on time, {able.size - on_time} late, {unable.size} not within 24 hours\n"
+}
+
+fn runs_text(starts: [Int], utc_offset: Int) -> Text {
+  var text = ""
+  for start in starts {
+    if not starts.has(start - 1) { text.add("  Starts {local_time(start, utc_offset)}") }
+    if not starts.has(start + 1) { text.add(" to {local_time(start, utc_offset)}\n") }
+  }
+
+  text
 }
 
 fn verdict(complaints: Str) -> Text {
@@ -75,16 +116,18 @@ fn faults_text(pieces: [Int], rules: Rules) -> Text {
   text
 }
 
+fn line_of(job: Job) -> Int { job.line else panic("a record has a line") }
+
 // The record that a minute is counted for, if it's on duty.
 fn credited_job(jobs: [Job], minute: Int) -> Job? {
-  jobs.filter(job => job.start <= minute < job.home).min_by(job => (job.start, job.line))
+  jobs.filter(job => job.start <= minute < job.home).min_by(job => (job.start, line_of(job)))
 }
 
 fn window_rows(roster: Roster, end: Int, rests: [(Int, Int)], utc_offset: Int) -> List<Row> {
   var duty_by_line = Map<Int, List<Int>>(), duty = 0, rest = 0, in_short_gaps = 0
   for minute in end - 1440..end {
     if credited_job(roster.jobs, minute) is some(credited) {
-      duty_by_line.get_or_insert(credited.line, []).push(minute)
+      duty_by_line.get_or_insert(line_of(credited), []).push(minute)
       duty += 1
     } else if rests.any(((from, to)) => from <= minute < to) {
       rest += 1

@@ -9,9 +9,9 @@ import ./spans { UtcOffset }
 const columns: [Str; 4] = ["pilot", "start", "end", "journey_home"]
 
 // The years 1 to 9998, so that a window around any record can be printed with a four-digit year.
-type RecordMinute = Int where -1_035_593_280 <= it < 4_222_846_080
+pub type RecordMinute = Int where -1_035_593_280 <= it < 4_222_846_080
 
-data WrittenTime { minute: RecordMinute, utc_offset: UtcOffset }
+pub data WrittenTime { minute: RecordMinute, utc_offset: UtcOffset }
 data Record { pilot: Text, job: Job }
 
 pub table Problem | message: Str {
@@ -123,7 +123,7 @@ fn read_cell<T: Owned>(
 fn parse_name(cell: Str) -> Name { Name.read(cell) else fail Problem.blank }
 
 // The offset is required, because a night on which the clocks change can't be measured without it.
-fn parse_time(cell: Str) -> WrittenTime {
+pub fn parse_time(cell: Str) -> WrittenTime {
   parsed = zone.parse_iso8601(cell) else fail Problem.not_a_time
   (some(moment), some(offset_seconds)) =
     (parsed.moment(), parsed.offset) else fail Problem.not_a_time

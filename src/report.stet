@@ -1,8 +1,10 @@
-// Words the comparisons for a person to read.
+// Words the comparisons, or who can take a new job, for a person to read.
 import printf
 import unicode
 import zone
+import ./availability { Availability }
 import ./comparison { Comparison, Finding }
+import ./jobs { Job }
 import ./rest_rules { Fault, Rules }
 import ./spans { Minute, Span, UtcOffset }
 
@@ -43,6 +45,37 @@ fn verdict(passes: Bool) -> Str {
   if passes { "passes" } else { "fails" }
 }
 
+// Lists each pilot's starts for a new job, on that job's clock, and then counts the pilots.
+pub fn write_starts<E>(pilots: [Availability], new_job: Job, add: fn(Str) fails E) {
+  (on_ship, journey) = (new_job.off_ship - new_job.start, new_job.home - new_job.off_ship)
+  wanted = format_time("%F %R (UTC%:z)", new_job.start, new_job.utc_offset)
+  add("Job of {on_ship} min and {journey} min home, wanted at {wanted}\n")
+  for pilot in pilots { add(starts_text(pilot, new_job)) }
+
+  on_time = pilots.count(pilot => pilot.delay(new_job) == 0)
+  unable = pilots.count(pilot => pilot.starts.is_empty())
+  late = pilots.size - on_time - unable
+  all = pilots.size.with_noun("pilot", "pilots")
+  add("{all}: {on_time} on time, {late} late, {unable} not within 24 hours\n")
+}
+
+fn starts_text(pilot: Availability, new_job: Job) -> Text {
+  answer = match pilot.delay(new_job) {
+    some(0) => "can start on time"
+    some(delay) => "can start {delay} min late"
+    none => "can't start within 24 hours"
+  }
+
+  var text = "{printf.replace_control_chars(pilot.pilot)}: {answer}\n"
+  for run in pilot.starts {
+    first = format_time("%F %R", run.start, new_job.utc_offset)
+    last = format_time("%F %R", run.end - 1, new_job.utc_offset)
+    text.add("  Starts {first} to {last}\n")
+  }
+
+  text
+}
+
 fn finding_text(finding: Finding, rules: Rules) -> Text {
   (window, utc_offset) = (finding.breach.window, finding.utc_offset)
   clock = format_time("UTC%:z", window.start, utc_offset)
@@ -67,7 +100,7 @@ fn minutes_table(finding: Finding) -> Text {
   utc_offset = finding.utc_offset
   var rows = List<List<Text>>()
   for entry in finding.duty {
-    rows.push(["line {entry.job.line}", "{entry.span.length()}", span_text(entry.span, utc_offset)])
+    rows.push([job_label(entry.job), "{entry.span.length()}", span_text(entry.span, utc_offset)])
   }
 
   rows.push(["all duty", "{finding.duty_minutes}"])
@@ -83,6 +116,10 @@ fn minutes_table(finding: Finding) -> Text {
   in_short_gaps = finding.breach.window.length() - finding.duty_minutes - rest_minutes
   if in_short_gaps != 0 { rows.push(["short gaps", "{in_short_gaps}"]) }
   unicode.format_table(rows, [:left, :right])
+}
+
+fn job_label(job: Job) -> Text {
+  if job.line is some(line) { "line {line}" } else { "new job" }
 }
 
 fn span_text(span: Span, utc_offset: UtcOffset) -> Text {

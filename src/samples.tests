@@ -16,6 +16,8 @@ pub fn shifted(jobs: [Job], shift: Int) -> List<Job> {
   })
 }
 
+pub fn moved_to(job: Job, start: Int) -> Job { shifted([job], start - job.start)[0] }
+
 pub fn on_clock(jobs: [Job], utc_offset: UtcOffset) -> List<Job> {
   jobs.map(job => Job { ..job, utc_offset })
 }

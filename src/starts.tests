@@ -3,7 +3,7 @@ import ./jobs { Job }
 import ./model
 import ./samples {
   DrawnJob, DrawnRules, Hours, days_of_jobs, job_between, jobs_of, likely_new_job, likely_rules,
-  minutes, rules_of, shifted,
+  minutes, moved_to, rules_of, shifted,
 }
 
 fn starts_of(jobs: [Job], new_job: Job, rules: Rules = Rules {}) -> List<Span> {
@@ -11,8 +11,6 @@ fn starts_of(jobs: [Job], new_job: Job, rules: Rules = Rules {}) -> List<Span> {
 }
 
 fn has_start(runs: [Span], start: Int) -> Bool { runs.any(run => run.start <= start < run.end) }
-
-fn moved_to(job: Job, start: Int) -> Job { shifted([job], start - job.start)[0] }
 
 test "a free pilot has every start, unless the job itself is too long" {
   expect starts_of([], job_between(0, 800, journey: 40)) == [minutes(0, 1441)]
