@@ -1,18 +1,25 @@
 // Says when each pilot could take a new job, and who should be asked first.
+import ./comparison { Finding }
 import ./jobs { Job, Roster }
 import ./periods { Periods }
 import ./rest_rules { Rules }
+import ./rolling
 import ./spans { Minute, Span }
 import ./starts { find_starts }
+import ./timesheet { Timesheet }
+
+// Why a pilot can't start a new job at the time that it's wanted.
+pub type Obstacle = on_duty(Job) | breach(Finding)
 
 pub data Availability {
   pilot: Text,
   starts: List<Span>,   // each unbroken run of allowed starts, in order of time
   home_since: Minute?,  // the end of the last duty before the first start
+  obstacle: Obstacle?,  // only if it was asked for
 }
 
 // `new_job` starts at the time that it's wanted.
-pub fn Availability.of(roster: Roster, new_job: Job, rules: Rules) -> Availability {
+pub fn Availability.of(roster: Roster, new_job: Job, rules: Rules, explains: Bool) -> Availability {
   periods = Periods.build(roster.jobs)
   starts = find_starts(periods, new_job.with_journey(), rules)
   home_since = if starts.first() is some(run) {
@@ -21,7 +28,24 @@ pub fn Availability.of(roster: Roster, new_job: Job, rules: Rules) -> Availabili
     none
   }
 
-  Availability { pilot: roster.pilot, starts, home_since }
+  is_on_time = starts.first()?.start == new_job.start
+  obstacle = if explains and not is_on_time {
+    find_obstacle(roster.jobs, periods, new_job, rules)
+  } else {
+    none
+  }
+
+  Availability { pilot: roster.pilot, starts, home_since, obstacle }
+}
+
+fn find_obstacle(jobs: [Job], periods: Periods, new_job: Job, rules: Rules) -> Obstacle {
+  wanted = new_job.with_journey()
+  if periods.overlap(wanted) { return :on_duty(Timesheet.of(jobs).during(wanted)[0].job) }
+
+  breaches = rolling.find_breaches(periods.with_duty(wanted), rules)
+  first = breaches.first_where(breach => breach.window.end > wanted.start)
+    else panic("a spell of work with a failing day has a breach")
+  :breach(comparison.with_duty(first, Timesheet.of(jobs + [new_job])))
 }
 
 // How many minutes late the first start is, or none if there's no start.

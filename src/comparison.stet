@@ -159,7 +159,7 @@ pub fn Comparison.of(roster: Roster, rules: Rules) -> Comparison {
   Comparison { pilot: roster.pilot, short_day, findings }
 }
 
-fn with_duty(take breach: Breach, sheet: Timesheet) -> Finding {
+pub fn with_duty(take breach: Breach, sheet: Timesheet) -> Finding {
   claim result.adds_up(sheet.jobs) and result.breach == old breach
   claim result.shows_all_its_duty(sheet.jobs)
   claim if is_on_duty(sheet.jobs, result.breach.window.end - 1) { result.is_on_last_clock() }

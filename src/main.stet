@@ -30,6 +30,7 @@ data Options {
   job_at: Text?,  // when a new job is wanted, such as 2027-01-08T06:30+01:00
   job_minutes: JobMinutes?,  // its time on the ship
   job_home: DayMinutes?,  // the minutes of its journey home
+  why: Bool,  // give the reason for each pilot who can't start it on time
 }
 
 Options is cli.Cli {
@@ -42,7 +43,14 @@ Options is cli.Cli {
 
 // Returns the job that the options describe, if any.
 fn Options.new_job(self) -> Job? {
-  if @job_at is none and @job_minutes is none and @job_home is none { return none }
+  if @job_at is none and @job_minutes is none and @job_home is none {
+    if @why {
+      fail Failure.bad_input("--why needs --job-at, --job-minutes and --job-home")
+    }
+
+    return none
+  }
+
   if @all {
     fail Failure.bad_input("--all can't go with --job-at, --job-minutes or --job-home")
   }
@@ -83,7 +91,7 @@ fn run(options: Options) -> Bool {
   rosters = records.read_rosters(text) catch e { fail Failure.bad_input("{e}") }
   {
     if new_job is some(job) {
-      offer(job, rosters, rules)
+      offer(job, rosters, rules, options.why)
     } else {
       compare(rosters, rules, options.all)
     }
@@ -102,10 +110,10 @@ fn compare(rosters: [Roster], rules: Rules, lists_all: Bool) -> Bool {
   comparisons.all(roster => roster.passes_rolling())
 }
 
-fn offer(new_job: Job, rosters: [Roster], rules: Rules) -> Bool {
-  pilots =
-    availability.in_calling_order(rosters.map(roster => Availability.of(roster, new_job, rules)))
-  io.with_stdout(print => report.write_starts(pilots, new_job, piece => print(piece)))
+fn offer(new_job: Job, rosters: [Roster], rules: Rules, explains: Bool) -> Bool {
+  answers = rosters.map(roster => Availability.of(roster, new_job, rules, explains))
+  pilots = availability.in_calling_order(answers)
+  io.with_stdout(print => report.write_starts(pilots, new_job, rules, piece => print(piece)))
   pilots.any(pilot => pilot.delay(new_job) == 0)
 }
 

@@ -11,7 +11,7 @@ pub fn expected_report(rosters: [Roster], rules: Rules, lists_all: Bool) -> Text
   var text = "", by_checks_passed = [0, 0, 0]
   for roster in rosters {
     daily = short_day_text(roster, rules)
-    rolling = breaches_text(roster, rules)
+    rolling = breach_texts(roster, rules).map(((_, breach)) => breach).join("")
     checks_passed = Int(daily.is_empty()) + Int(rolling.is_empty())
     by_checks_passed[checks_passed] += 1
     if lists_all or checks_passed == 1 {
@@ -25,7 +25,7 @@ pub fn expected_report(rosters: [Roster], rules: Rules, lists_all: Bool) -> Text
   text + ": {one} judged differently, {neither} failing both, {both} passing both\n"
 }
 
-pub fn expected_starts(rosters: [Roster], new_job: Job, rules: Rules) -> Text {
+pub fn expected_starts(rosters: [Roster], new_job: Job, rules: Rules, explains: Bool) -> Text {
   (wanted, utc_offset) = (new_job.start, new_job.utc_offset)
   var able = List<((Int, Int, Int), Text)>(), unable = List<Text>(), on_time = 0
   for appearance, roster in rosters {
@@ -34,8 +34,9 @@ pub fn expected_starts(rosters: [Roster], new_job: Job, rules: Rules) -> Text {
       if model.is_allowed(roster.jobs, moved_to(new_job, start), rules) { starts.push(start) }
     }
 
+    why = if explains and not starts.has(wanted) { why_text(roster, new_job, rules) } else { "" }
     first = starts.first() else {
-      unable.push("{roster.pilot}: can't start within 24 hours\n")
+      unable.push("{roster.pilot}: can't start within 24 hours\n{why}")
       continue
     }
 
@@ -43,7 +44,7 @@ pub fn expected_starts(rosters: [Roster], new_job: Job, rules: Rules) -> Text {
     when = if first == wanted { "on time" } else { "{first - wanted} min late" }
     earlier = roster.jobs.filter(job => job.start < first)
     time_at_home = earlier.map(job => first - job.home).min() else Int.max_value()
-    text = "{roster.pilot}: can start {when}\n{runs_text(starts, utc_offset)}"
+    text = "{roster.pilot}: can start {when}\n{runs_text(starts, utc_offset)}{why}"
     able.push(((first, -time_at_home, appearance), text))
   }
 
@@ -53,6 +54,15 @@ pub fn expected_starts(rosters: [Roster], new_job: Job, rules: Rules) -> Text {
     + able.sorted().map(((_, text)) => text).join("")
     + unable.join("")
     + "{pilots}: {on_time} on time, {able.size - on_time} late, {unable.size} not within 24 hours\n"
+}
+
+pub fn why_text(roster: Roster, new_job: Job, rules: Rules) -> Text {
+  for minute in new_job.start..new_job.home {
+    if credited_job(roster.jobs, minute) is some(job) { return "  On duty: {label_of(job)}\n" }
+  }
+
+  breaches = breach_texts(Roster { ..roster, jobs: roster.jobs + [new_job] }, rules)
+  breaches.filter(((end, _)) => end > new_job.start)[0].1
 }
 
 fn runs_text(starts: [Int], utc_offset: Int) -> Text {
@@ -76,9 +86,10 @@ fn short_day_text(roster: Roster, rules: Rules) -> Text {
     + "    Too little rest: {day.rest} min, where {rules.min_rest} are required\n"
 }
 
-fn breaches_text(roster: Roster, rules: Rules) -> Text {
+// Returns each breach's text, with the end of its window.
+fn breach_texts(roster: Roster, rules: Rules) -> List<(Int, Text)> {
   all_rests = model.all_rests(roster.jobs, rules.min_gap)
-  var text = ""
+  var texts = List<(Int, Text)>()
   for (end, _) in all_rests[1..] {
     rests = all_rests
       .map(((from, to)) => (max(from, end - 1440), min(to, end)))
@@ -88,11 +99,11 @@ fn breaches_text(roster: Roster, rules: Rules) -> Text {
 
     last = credited_job(roster.jobs, end - 1) else panic("a rest begins as duty ends")
     window = local_span(end - 1440, end, last.utc_offset)
-    text.add("  Window {window} ({clock_name(last.utc_offset)})\n{faults}")
-    text.add(table_text(window_rows(roster, end, rests, last.utc_offset)))
+    rows = table_text(window_rows(roster, end, rests, last.utc_offset))
+    texts.push((end, "  Window {window} ({clock_name(last.utc_offset)})\n{faults}{rows}"))
   }
 
-  text
+  texts
 }
 
 // The pieces are in order of length, with the longest last.
@@ -116,18 +127,20 @@ fn faults_text(pieces: [Int], rules: Rules) -> Text {
   text
 }
 
-fn line_of(job: Job) -> Int { job.line else panic("a record has a line") }
+fn label_of(job: Job) -> Text {
+  if job.line is some(line) { "line {line}" } else { "new job" }
+}
 
 // The record that a minute is counted for, if it's on duty.
 fn credited_job(jobs: [Job], minute: Int) -> Job? {
-  jobs.filter(job => job.start <= minute < job.home).min_by(job => (job.start, line_of(job)))
+  jobs.filter(job => job.start <= minute < job.home).min_by(job => (job.start, job.line else 0))
 }
 
 fn window_rows(roster: Roster, end: Int, rests: [(Int, Int)], utc_offset: Int) -> List<Row> {
-  var duty_by_line = Map<Int, List<Int>>(), duty = 0, rest = 0, in_short_gaps = 0
+  var duty_by_label = Map<Text, List<Int>>(), duty = 0, rest = 0, in_short_gaps = 0
   for minute in end - 1440..end {
     if credited_job(roster.jobs, minute) is some(credited) {
-      duty_by_line.get_or_insert(line_of(credited), []).push(minute)
+      duty_by_label.get_or_insert(label_of(credited), []).push(minute)
       duty += 1
     } else if rests.any(((from, to)) => from <= minute < to) {
       rest += 1
@@ -137,9 +150,9 @@ fn window_rows(roster: Roster, end: Int, rests: [(Int, Int)], utc_offset: Int) -
   }
 
   var rows = List<Row>()
-  for line, minutes in duty_by_line {
+  for label, minutes in duty_by_label {
     note = local_span(minutes[0], minutes[minutes.size - 1] + 1, utc_offset)
-    rows.push(Row { label: "line {line}", minutes: minutes.size, note })
+    rows.push(Row { label, minutes: minutes.size, note })
   }
 
   rows.push(Row { label: "all duty", minutes: duty })

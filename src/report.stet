@@ -46,11 +46,11 @@ fn verdict(passes: Bool) -> Str {
 }
 
 // Lists each pilot's starts for a new job, on that job's clock, and then counts the pilots.
-pub fn write_starts<E>(pilots: [Availability], new_job: Job, add: fn(Str) fails E) {
+pub fn write_starts<E>(pilots: [Availability], new_job: Job, rules: Rules, add: fn(Str) fails E) {
   (on_ship, journey) = (new_job.off_ship - new_job.start, new_job.home - new_job.off_ship)
   wanted = format_time("%F %R (UTC%:z)", new_job.start, new_job.utc_offset)
   add("Job of {on_ship} min and {journey} min home, wanted at {wanted}\n")
-  for pilot in pilots { add(starts_text(pilot, new_job)) }
+  for pilot in pilots { add(starts_text(pilot, new_job, rules)) }
 
   on_time = pilots.count(pilot => pilot.delay(new_job) == 0)
   unable = pilots.count(pilot => pilot.starts.is_empty())
@@ -59,7 +59,7 @@ pub fn write_starts<E>(pilots: [Availability], new_job: Job, add: fn(Str) fails 
   add("{all}: {on_time} on time, {late} late, {unable} not within 24 hours\n")
 }
 
-fn starts_text(pilot: Availability, new_job: Job) -> Text {
+fn starts_text(pilot: Availability, new_job: Job, rules: Rules) -> Text {
   answer = match pilot.delay(new_job) {
     some(0) => "can start on time"
     some(delay) => "can start {delay} min late"
@@ -71,6 +71,12 @@ fn starts_text(pilot: Availability, new_job: Job) -> Text {
     first = format_time("%F %R", run.start, new_job.utc_offset)
     last = format_time("%F %R", run.end - 1, new_job.utc_offset)
     text.add("  Starts {first} to {last}\n")
+  }
+
+  match pilot.obstacle {
+    some(:on_duty(job)) => text.add("  On duty: {job_label(job)}\n")
+    some(:breach(finding)) => text.add(finding_text(finding, rules))
+    none => {}
   }
 
   text

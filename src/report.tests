@@ -1,6 +1,7 @@
 import ./jobs { Job, Roster }
-import ./model_report { expected_report }
-import ./samples { DrawnJob, DrawnRules, job_between, jobs_of, on_clock, rules_of }
+import ./model
+import ./model_report { expected_report, why_text }
+import ./samples { DrawnJob, DrawnRules, Hours, job_between, jobs_of, on_clock, rules_of }
 
 fn judged(pilot: Str, jobs: [Job]) -> Comparison {
   numbered = List.filled_by(jobs.size, at => Job { ..jobs[at], line: at + 2 })
@@ -56,6 +57,36 @@ test "every window, line number, time and total is the model's" (
     == expected_report([roster], rules, true)
 }
 
+test "the reason that a pilot can't start on time is the model's" (
+  drawn: List<(DrawnJob, UtcOffset)>,
+  hours: Hours,
+  limits: DrawnRules,
+  utc_offset: UtcOffset,
+) {
+  var jobs = jobs_of(drawn.map(row => row.0))
+  for at in 0..jobs.size { jobs[at].utc_offset = drawn[at].1 }
+  (roster, rules) = (Roster { pilot: "Ann", jobs }, rules_of(limits))
+  new_job = Job { ..job_between(0, hours * 60, journey: 30), line: none, utc_offset }
+
+  plain = starts_text(Availability.of(roster, new_job, rules, false), new_job, rules)
+  why = if model.is_allowed(jobs, new_job, rules) { "" } else { why_text(roster, new_job, rules) }
+  expect starts_text(Availability.of(roster, new_job, rules, true), new_job, rules) == plain + why
+}
+
+test "the breach that's in the way may end days later, on a booked job's clock" {
+  booked = Job { ..job_between(600, 6000), line: 2, utc_offset: 60 }
+  new_job = Job { ..job_between(0, 60), line: none }
+  ann = Availability.of(Roster { pilot: "Ann", jobs: [booked] }, new_job, Rules {}, true)
+  expect starts_text(ann, new_job, Rules {}).lines()[..2] == [
+    "Ann: can't start within 24 hours",
+    "  Window 1970-01-04 05:00 to 1970-01-05 05:00 (UTC+01:00)",
+  ]
+}
+
 test "a name can't send commands to the terminal" {
   expect not render([judged("A\u{1b}[2J", [])], Rules {}, true).contains("\u{1b}")
+
+  new_job = job_between(0, 60)
+  pilot = Availability.of(Roster { pilot: "A\u{1b}[2J", jobs: [] }, new_job, Rules {}, true)
+  expect not starts_text(pilot, new_job, Rules {}).contains("\u{1b}")
 }
