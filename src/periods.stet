@@ -64,6 +64,13 @@ pub fn Periods.with_duty(self, duty: Span) -> Periods {
   Periods { spans }
 }
 
+// Returns the periods that come within `margin` minutes of the window.
+pub fn Periods.near(self, window: Span, margin: Int) -> Periods {
+  spans =
+    @spans.filter(span => window.start - span.end < margin and span.start - window.end < margin)
+  Periods { spans }
+}
+
 pub fn Periods.overlap(self, duty: Span) -> Bool {
   next = @spans.partition_point(span => span.end <= duty.start)
   next < @spans.size and @spans[next].start < duty.end

@@ -127,10 +127,19 @@ fn judge_day(periods: Periods, last: Size, rules: Rules) -> Breach? {
 }
 
 // Of the days that hold a minute of `duty`, returns the end of one that breaks a rule. `duty` has
-// to be part of a period.
-pub fn find_failing_day(periods: Periods, duty: Span, rules: Rules) -> Minute? {
+// to be part of a period. The day that ends at `suspect` is tried first, which only saves time.
+pub fn find_failing_day(
+  periods: Periods,
+  duty: Span,
+  rules: Rules,
+  suspect: Minute? = none,
+) -> Minute? {
   spans = periods.spans
   last_end = duty.end + minutes_per_day - 1
+  if suspect is some(end) and duty.start < end <= last_end and not passes_day(periods, end, rules) {
+    return end
+  }
+
   for at in spans.partition_point(span => span.end <= duty.start)..spans.size {
     end = spans[at].end
     if end >= last_end { break }

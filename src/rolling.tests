@@ -1,7 +1,9 @@
 import ./jobs { Job }
 import ./legacy { Legacy, ShipTime }
 import ./model
-import ./samples { DrawnJob, DrawnRules, job_between, jobs_of, minutes, rules_of, shifted }
+import ./samples {
+  DrawnJob, DrawnRules, StartHour, job_between, jobs_of, minutes, rules_of, shifted,
+}
 import ./spans { UtcOffset }
 
 fn breaches_of(jobs: [Job], rules: Rules = Rules {}) -> List<Breach> {
@@ -104,13 +106,15 @@ test "any one day is judged as the model judges it" (drawn: List<DrawnJob>, limi
 test "a failing day is found just if one holds a minute of the job" (
   drawn: List<DrawnJob>,
   limits: DrawnRules,
+  suspect_hour: StartHour?,
 ) {
   (jobs, rules) = (jobs_of(drawn), rules_of(limits))
+  suspect: Minute? = suspect_hour.map(hour => hour * 60)
   periods = Periods.build(jobs)
   all_failing = model.failing_ends(jobs, rules)
   for job in jobs {
     failing = all_failing.filter(end => job.start < end and end - 1440 < job.home)
-    if find_failing_day(periods, job.with_journey(), rules) is some(end) {
+    if find_failing_day(periods, job.with_journey(), rules, suspect) is some(end) {
       expect failing.has(end)
     } else {
       expect failing.is_empty()
