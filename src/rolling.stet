@@ -134,6 +134,14 @@ pub fn find_failing_day(
   rules: Rules,
   suspect: Minute? = none,
 ) -> Minute? {
+  claim if result is some(end) {
+    duty.start < end < duty.end + 24 * 60 and not day_passes(periods.spans, rules, end)
+  }
+
+  claim if result is none and is_covered(periods.spans, duty.start) {
+    windows.days_pass_around(periods.spans, rules, duty.start, duty.end)
+  }
+
   spans = periods.spans
   last_end = duty.end + minutes_per_day - 1
   if suspect is some(end) and duty.start < end <= last_end and not passes_day(periods, end, rules) {
@@ -141,6 +149,12 @@ pub fn find_failing_day(
   }
 
   for at in spans.partition_point(span => span.end <= duty.start)..spans.size {
+    invariant every done, span in spans[..at] {
+      if duty.start < span.end and windows.is_rest_gap(spans, rules.min_gap, done + 1) {
+        day_passes(spans, rules, span.end)
+      }
+    }
+
     end = spans[at].end
     if end >= last_end { break }
     if has_rest_before(periods, at + 1, rules.min_gap) and not passes_day(periods, end, rules) {
@@ -149,14 +163,30 @@ pub fn find_failing_day(
   }
 
   // The last day may end partway through a spell, whose own end is too late to count.
-  if passes_day(periods, last_end, rules) { none } else { last_end }
+  if not passes_day(periods, last_end, rules) { return last_end }
+
+  prove windows.key_days_pass(spans, rules, duty.start, last_end)
+  prove every end in duty.start + 1..last_end + 1 {
+    if is_covered(spans, duty.start) { day_passes(spans, rules, end) }
+  } by {
+    windows.day_between_passes(spans, rules, duty.start, last_end, end)
+  }
+
+  none
 }
 
 // Judges the day that ends at this minute, on duty or not.
 pub fn passes_day(periods: Periods, end: Minute, rules: Rules) -> Bool {
+  claim result == day_passes(periods.spans, rules, end)
+
   rests = rests_in(periods, Span { start: end - minutes_per_day, end }, rules.min_gap)
   pieces = rests.map(rest => rest.length())
   ends_in_rest = rests.last() is some(last) and last.end == end
+
+  spec all_pieces = windows.pieces(periods.spans, rules.min_gap, end - 24 * 60, end)
+  proof rest_rules.empty_pieces_are_ignored(all_pieces, 1)
+  proof rest_rules.empty_pieces_are_ignored(all_pieces, rules.max_pieces)
+  prove ends_in_rest == is_resting(periods.spans, rules.min_gap, end - 1)
   if ends_in_rest { pieces.sum() >= rules.min_rest } else { rules.faults(pieces).is_empty() }
 }
 
@@ -181,12 +211,17 @@ fn rests_in(periods: Periods, window: Span, min_gap: Int) -> List<Span> {
   for at in first..last + 1 {
     invariant rests.map(rest => rest.end - rest.start) == pieces[..at].filter(piece => piece != 0)
     invariant every rest in rests {
-      at > 0 and window.start <= rest.start and rest.end <= spans[at - 1].start
+      at > 0
+        and window.start <= rest.start
+        and rest.end <= window.end
+        and (at > spans.size or rest.end <= spans[at - 1].start)
     }
 
     invariant if at > 0 {
-      every minute in window.start..spans[at - 1].end {
-        if is_resting(spans, min_gap, minute) { is_covered(rests, minute) }
+      every minute in window.start..window.end {
+        if (at > spans.size or minute < spans[at - 1].end) and is_resting(spans, min_gap, minute) {
+          is_covered(rests, minute)
+        }
       }
     }
 

@@ -45,6 +45,11 @@ pub spec fn all_days_pass(spans: [Span], rules: Rules) -> Bool {
   every end: Int { day_passes(spans, rules, end) }
 }
 
+// Every day passes that holds a minute of `from..to`.
+pub spec fn days_pass_around(spans: [Span], rules: Rules, from: Int, to: Int) -> Bool {
+  every end in from + 1..to + 24 * 60 { day_passes(spans, rules, end) }
+}
+
 // Whether `passes` is the right verdict on these jobs.
 pub spec fn is_verdict(passes: Bool, jobs: [Job], rules: Rules) -> Bool {
   any periods: Periods {

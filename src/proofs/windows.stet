@@ -93,3 +93,51 @@ pub proof fn spell_ends_with_a_period(spans: [Span], min_gap: Int, end: Int) {
   require is_resting(spans, min_gap, end), not is_resting(spans, min_gap, end - 1)
   claim any at, span in spans { span.end == end and is_rest_gap(spans, min_gap, at + 1) }
 }
+
+// Of the days that end after `from`, and by `last_end`, the last passes and so do those that end as
+// a rest begins.
+pub spec fn key_days_pass(spans: [Span], rules: Rules, from: Int, last_end: Int) -> Bool {
+  day_passes(spans, rules, last_end) and every at, span in spans {
+    if from < span.end < last_end and is_rest_gap(spans, rules.min_gap, at + 1) {
+      day_passes(spans, rules, span.end)
+    }
+  }
+}
+
+// Slides the window later, to the next rest or else to the last day.
+proof fn working_day_between_passes(
+  spans: [Span],
+  rules: Rules,
+  from: Int,
+  last_end: Int,
+  end: Int,
+) {
+  require have_gaps(spans), key_days_pass(spans, rules, from, last_end), from < end <= last_end
+  require not is_resting(spans, rules.min_gap, end - 1)
+  claim day_passes(spans, rules, end)
+  decreases last_end - end
+
+  if end == last_end { return }
+  if is_resting(spans, rules.min_gap, end) {
+    spell_ends_with_a_period(spans, rules.min_gap, end)
+  } else {
+    working_day_between_passes(spans, rules, from, last_end, end + 1)
+    work_gives_no_rest(spans, rules, end, end + 1)
+  }
+}
+
+// Slides the window earlier, to the start of the rest that it ends in, which is after `from`.
+pub proof fn day_between_passes(spans: [Span], rules: Rules, from: Int, last_end: Int, end: Int) {
+  require have_gaps(spans), key_days_pass(spans, rules, from, last_end), from < end <= last_end
+  require not is_resting(spans, rules.min_gap, from)
+  claim day_passes(spans, rules, end)
+  decreases end - from
+
+  if is_resting(spans, rules.min_gap, end - 1) {
+    day_between_passes(spans, rules, from, last_end, end - 1)
+    pieces_count_the_rest(spans, rules.min_gap, end - 1440, end)
+    pieces_count_the_rest(spans, rules.min_gap, end - 1441, end - 1)
+  } else {
+    working_day_between_passes(spans, rules, from, last_end, end)
+  }
+}
