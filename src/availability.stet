@@ -1,11 +1,11 @@
 // Says when each pilot could take a new job, and who should be asked first.
 import ./comparison { Finding }
-import ./jobs { Job, Roster }
+import ./jobs { Job, Roster, is_free }
 import ./periods { Periods }
 import ./rest_rules { Rules }
 import ./rolling
 import ./spans { Minute, Span }
-import ./starts { find_starts }
+import ./starts { are_the_starts, find_starts }
 import ./timesheet { Timesheet }
 
 // Why a pilot can't start a new job at the time that it's wanted.
@@ -20,6 +20,28 @@ pub data Availability {
 
 // `new_job` starts at the time that it's wanted.
 pub fn Availability.of(roster: Roster, new_job: Job, rules: Rules, explains: Bool) -> Availability {
+  claim if succeeds {
+    any periods: Periods {
+      periods.are_of(roster.jobs)
+        and are_the_starts(
+          result.starts,
+          periods.spans,
+          rules,
+          new_job.start,
+          new_job.home - new_job.start,
+        )
+    }
+  }
+
+  // Nobody is offered a start that puts them in two places at once.
+  claim if succeeds {
+    every run in result.starts {
+      every start in run.start..run.end {
+        is_free(roster.jobs, start, start + new_job.home - new_job.start)
+      }
+    }
+  }
+
   periods = Periods.build(roster.jobs)
   starts = find_starts(periods, new_job.with_journey(), rules)
   home_since = if starts.first() is some(run) {

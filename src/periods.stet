@@ -19,6 +19,17 @@ pub spec fn is_covered(spans: [Span], minute: Int) -> Bool {
   any span in spans { span.start <= minute < span.end }
 }
 
+pub spec fn is_clear(spans: [Span], from: Int, to: Int) -> Bool {
+  every minute in from..to { not is_covered(spans, minute) }
+}
+
+// `added` is periods that hold every minute of `spans` and of `from..to`, and no other.
+pub spec fn adds_duty(added: [Span], spans: [Span], from: Int, to: Int) -> Bool {
+  have_gaps(added) and every minute: Int {
+    is_covered(added, minute) == (is_covered(spans, minute) or from <= minute < to)
+  }
+}
+
 // The periods hold every minute of the jobs, and no other.
 pub spec fn Periods.are_of(self, jobs: [Job]) -> Bool {
   every minute: Int { is_covered(@spans, minute) == is_on_duty(jobs, minute) }
@@ -48,6 +59,8 @@ pub fn Periods.build(jobs: [Job]) -> Periods {
 
 // Returns the periods with this duty added. It joins any that it overlaps or touches.
 pub fn Periods.with_duty(self, duty: Span) -> Periods {
+  claim adds_duty(result.spans, @spans, duty.start, duty.end)
+
   first = @spans.partition_point(span => span.end < duty.start)
   after = @spans.partition_point(span => span.start <= duty.end)
   joined = if first == after {
@@ -66,13 +79,20 @@ pub fn Periods.with_duty(self, duty: Span) -> Periods {
 
 // Returns the periods that come within `margin` minutes of the window.
 pub fn Periods.near(self, window: Span, margin: Int) -> Periods {
+  claim every minute in window.start - margin..window.end + margin {
+    is_covered(result.spans, minute) == is_covered(@spans, minute)
+  }
+
   spans =
     @spans.filter(span => window.start - span.end < margin and span.start - window.end < margin)
   Periods { spans }
 }
 
 pub fn Periods.overlap(self, duty: Span) -> Bool {
+  claim result == not is_clear(@spans, duty.start, duty.end)
+
   next = @spans.partition_point(span => span.end <= duty.start)
+  prove if next < @spans.size { is_covered(@spans, max(duty.start, @spans[next].start)) }
   next < @spans.size and @spans[next].start < duty.end
 }
 

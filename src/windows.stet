@@ -1,12 +1,12 @@
 // What it means for a rolling day to keep the rules. None of this runs: the rolling check is proved
 // against it. Gap `at` is the one before the period `spans[at]`, and gap `spans.size` is the time
 // after the last.
-part proofs/gaps, proofs/more_work, proofs/shift, proofs/windows
+part proofs/gaps, proofs/more_work, proofs/new_job, proofs/shift, proofs/windows
 
 import ./jobs { Job, are_shifted, count_rest, has_all_duty_of, is_free, is_in_long_gap, is_on_duty }
-import ./periods { Periods, have_gaps, is_covered }
+import ./periods { Periods, adds_duty, have_gaps, is_clear, is_covered }
 import ./rest_rules { Rules, most_in }
-import ./spans { Span }
+import ./spans { Minute, Span }
 
 pub spec fn is_rest_gap(spans: [Span], min_gap: Int, at: Int) -> Bool {
   if 0 < at < spans.size { spans[at].start - spans[at - 1].end >= min_gap } else { true }
@@ -48,6 +48,19 @@ pub spec fn all_days_pass(spans: [Span], rules: Rules) -> Bool {
 // Every day passes that holds a minute of `from..to`.
 pub spec fn days_pass_around(spans: [Span], rules: Rules, from: Int, to: Int) -> Bool {
   every end in from + 1..to + 24 * 60 { day_passes(spans, rules, end) }
+}
+
+// With a new job and its journey home from `from` to `to`, every day that holds a minute of them
+// passes.
+pub spec fn leaves_rest(spans: [Span], rules: Rules, from: Int, to: Int) -> Bool {
+  any added: [Span] {
+    adds_duty(added, spans, from, to) and days_pass_around(added, rules, from, to)
+  }
+}
+
+// The pilot is allowed that job.
+pub spec fn is_allowed(spans: [Span], rules: Rules, from: Int, to: Int) -> Bool {
+  is_clear(spans, from, to) and leaves_rest(spans, rules, from, to)
 }
 
 // Whether `passes` is the right verdict on these jobs.

@@ -2,8 +2,8 @@
 // chosen, the rests that they were cut from hold as much, and are no more in number.
 part of windows
 
-spec fn rests_only_when(busier: [Span], spans: [Span], min_gap: Int) -> Bool {
-  every minute: Int {
+spec fn rests_only_when(busier: [Span], spans: [Span], min_gap: Int, from: Int, to: Int) -> Bool {
+  every minute in from..to {
     if is_resting(busier, min_gap, minute) { is_resting(spans, min_gap, minute) }
   }
 }
@@ -28,7 +28,8 @@ proof fn less_work_passes(less: Periods, more: Periods, jobs: [Job], busier: [Jo
 }
 
 proof fn more_rest_passes(busier: [Span], spans: [Span], rules: Rules, end: Int) {
-  require have_gaps(busier), have_gaps(spans), rests_only_when(busier, spans, rules.min_gap)
+  require have_gaps(busier), have_gaps(spans)
+  require rests_only_when(busier, spans, rules.min_gap, end - 1440, end)
   require day_passes(busier, rules, end)
   claim day_passes(spans, rules, end)
 
@@ -50,7 +51,7 @@ proof fn cut_rests_hold_less(
   gaps: Int,
   count: Int,
 ) {
-  require have_gaps(busier), have_gaps(spans), rests_only_when(busier, spans, min_gap)
+  require have_gaps(busier), have_gaps(spans), rests_only_when(busier, spans, min_gap, from, to)
   require 0 <= gaps <= busier.size + 1
   claim most_in(pieces(busier, min_gap, from, to)[..gaps], count)
     <= most_in(pieces(spans, min_gap, from, to), count)
