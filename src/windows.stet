@@ -1,7 +1,7 @@
 // What it means for a rolling day to keep the rules. None of this runs: the rolling check is proved
 // against it. Gap `at` is the one before the period `spans[at]`, and gap `spans.size` is the time
 // after the last.
-part proofs/gaps, proofs/more_work, proofs/new_job, proofs/shift, proofs/windows
+part proofs/far_days, proofs/gaps, proofs/more_work, proofs/new_job, proofs/shift, proofs/windows
 
 import ./jobs { Job, are_shifted, count_rest, has_all_duty_of, is_free, is_in_long_gap, is_on_duty }
 import ./periods { Periods, adds_duty, have_gaps, is_clear, is_covered }
@@ -109,5 +109,32 @@ pub proof fn more_work_never_mends(jobs: [Job], busier: [Job], rules: Rules) {
     }
   } by {
     less_work_passes(less, more, jobs, busier, rules)
+  }
+}
+
+// A pilot who passes is allowed a new job just if it shares no minute with their duty, and they'd
+// still pass with it recorded.
+pub proof fn allowed_job_keeps_the_pass(
+  before: Periods,
+  after: Periods,
+  jobs: [Job],
+  new_job: Job,
+  rules: Rules,
+) {
+  require before.are_of(jobs), after.are_of(jobs + [new_job]), all_days_pass(before.spans, rules)
+  claim is_allowed(before.spans, rules, new_job.start, new_job.home)
+    == (is_free(jobs, new_job.start, new_job.home) and all_days_pass(after.spans, rules))
+
+  (from, to) = (new_job.start, new_job.home)
+  prove every minute: Int {
+    is_on_duty(jobs + [new_job], minute) == (is_on_duty(jobs, minute) or from <= minute < to)
+  }
+
+  any_periods_decide(before.spans, after.spans, rules, from, to)
+  prove is_clear(before.spans, from, to) == is_free(jobs, from, to)
+  if days_pass_around(after.spans, rules, from, to) {
+    prove every end: Int { day_passes(after.spans, rules, end) } by {
+      far_day_passes(before.spans, after.spans, rules, from, to, end)
+    }
   }
 }

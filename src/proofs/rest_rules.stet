@@ -80,3 +80,36 @@ pub proof fn empty_pieces_are_ignored(pieces: [Int], count: Int) {
     more_pieces_hold_more(pieces[..pieces.size - 1], count)
   }
 }
+
+// One more piece can be chosen, unless those that are chosen hold all the rest.
+proof fn another_piece_adds(pieces: [Int], least: Int, count: Int) {
+  require count >= 1, least >= 0, every piece in pieces { piece == 0 or piece >= least }
+  claim most_in(pieces, count) >= most_in(pieces, count - 1) + least
+    or most_in(pieces, count - 1) == pieces.sum()
+
+  if pieces.size > 0 {
+    earlier = pieces[..pieces.size - 1]
+    more_pieces_hold_more(earlier, count)
+    more_pieces_hold_more(earlier, count - 1)
+    another_piece_adds(earlier, least, count)
+    if count > 1 { another_piece_adds(earlier, least, count - 1) }
+  }
+}
+
+// A new piece that's no longer than any other only helps if there's room for them all.
+pub proof fn shortest_piece_is_spare(pieces: [Int], more: [Int], at: Int, count: Int) {
+  require 0 <= at < pieces.size, more.size == pieces.size, count >= 1
+  require pieces[at] == 0, more[at] >= 0
+  require every other, piece in pieces { other == at or piece == more[other] }
+  require every piece in pieces { piece == 0 or piece >= more[at] }
+  claim most_in(more, count) <= most_in(pieces, count)
+    or pieces.sum() <= most_in(pieces, count - 1) <= most_in(pieces, count)
+
+  prove more.without(at) == pieces.without(at)
+
+  any_piece_can_be_last(more, at, count)
+  any_piece_can_be_last(pieces, at, count)
+  if count > 1 { any_piece_can_be_last(pieces, at, count - 1) }
+  more_pieces_hold_more(pieces, count)
+  another_piece_adds(pieces.without(at), more[at], count)
+}
