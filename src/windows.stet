@@ -138,3 +138,45 @@ pub proof fn allowed_job_keeps_the_pass(
     }
   }
 }
+
+// More work never gives a pilot a start that they didn't have.
+pub proof fn more_work_gives_no_start(
+  less: Periods,
+  more: Periods,
+  jobs: [Job],
+  busier: [Job],
+  duty: Span,
+  rules: Rules,
+) {
+  require less.are_of(jobs), more.are_of(busier), has_all_duty_of(busier, jobs)
+  claim if is_allowed(more.spans, rules, duty.start, duty.end) {
+    is_allowed(less.spans, rules, duty.start, duty.end)
+  }
+
+  prove every minute: Int {
+    if is_covered(less.spans, minute) { is_covered(more.spans, minute) }
+  }
+
+  less_work_leaves_rest(more.spans, less.spans, rules, duty.start, duty.end, duty.start, duty.end)
+}
+
+// Shifting the records and a new job together doesn't change whether it's allowed.
+pub proof fn shift_moves_the_starts(
+  a: Periods,
+  b: Periods,
+  jobs: [Job],
+  moved: [Job],
+  duty: Span,
+  moved_duty: Span,
+  shift: Int,
+  rules: Rules,
+) {
+  require a.are_of(jobs), b.are_of(moved), are_shifted(jobs, moved, shift)
+  require moved_duty.start == duty.start + shift, moved_duty.end == duty.end + shift
+  claim is_allowed(a.spans, rules, duty.start, duty.end)
+    == is_allowed(b.spans, rules, moved_duty.start, moved_duty.end)
+
+  periods_follow_jobs(a, b, jobs, moved, shift)
+  moved_job_is_allowed(a.spans, b.spans, duty, moved_duty, shift, rules)
+  moved_job_is_allowed(b.spans, a.spans, moved_duty, duty, -shift, rules)
+}

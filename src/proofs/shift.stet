@@ -60,3 +60,29 @@ proof fn moved_day_passes(a: [Span], b: [Span], shift: Int, rules: Rules, end: I
   prove pieces(a, rules.min_gap, end - 1440, end)
     == pieces(b, rules.min_gap, end + shift - 1440, end + shift)
 }
+
+proof fn moved_job_is_allowed(
+  a: [Span],
+  b: [Span],
+  duty: Span,
+  moved: Span,
+  shift: Int,
+  rules: Rules,
+) {
+  require have_gaps(a), have_gaps(b), are_moved(a, b, shift)
+  require moved.start == duty.start + shift, moved.end == duty.end + shift
+  claim if is_allowed(a, rules, duty.start, duty.end) {
+    is_allowed(b, rules, moved.start, moved.end)
+  }
+
+  (added_a, added_b) = (with_added(a, duty.start, duty.end), with_added(b, moved.start, moved.end))
+  any_periods_decide(a, added_a, rules, duty.start, duty.end)
+  any_periods_decide(b, added_b, rules, moved.start, moved.end)
+  prove moves_into(a, b, shift) and moves_into(b, a, -shift)
+  minutes_decide_spans(added_a, added_b, shift)
+  if is_allowed(a, rules, duty.start, duty.end) {
+    prove every end in moved.start + 1..moved.end + 1440 { day_passes(added_b, rules, end) } by {
+      moved_day_passes(added_a, added_b, shift, rules, end - shift)
+    }
+  }
+}
