@@ -11,6 +11,18 @@ import ./timesheet { Timesheet }
 // Why a pilot can't start a new job at the time that it's wanted.
 pub type Obstacle = on_duty(Job) | breach(Finding)
 
+// A job that's named shares a minute with the new one. A breach is only given if none does. It ends
+// after the new job starts, and with that job added, it's real and adds up from the records.
+spec fn Obstacle.is_real(self, jobs: [Job], new_job: Job, rules: Rules) -> Bool {
+  match self {
+    :on_duty(job) => jobs.has(job) and job.start < new_job.home and new_job.start < job.home
+    :breach(finding) => is_free(jobs, new_job.start, new_job.home)
+      and finding.breach.window.end > new_job.start
+      and finding.is_real(jobs + [new_job], rules)
+      and finding.adds_up(jobs + [new_job])
+  }
+}
+
 pub data Availability {
   pilot: Text,
   starts: List<Span>,   // each unbroken run of allowed starts, in order of time
@@ -42,6 +54,10 @@ pub fn Availability.of(roster: Roster, new_job: Job, rules: Rules, explains: Boo
     }
   }
 
+  claim if succeeds and result.obstacle is some(obstacle) {
+    obstacle.is_real(roster.jobs, new_job, rules)
+  }
+
   periods = Periods.build(roster.jobs)
   starts = find_starts(periods, new_job.with_journey(), rules)
   home_since = if starts.first() is some(run) {
@@ -61,10 +77,15 @@ pub fn Availability.of(roster: Roster, new_job: Job, rules: Rules, explains: Boo
 }
 
 fn find_obstacle(jobs: [Job], periods: Periods, new_job: Job, rules: Rules) -> Obstacle {
+  proved require periods.are_of(jobs)
+  claim result.is_real(jobs, new_job, rules)
+
   wanted = new_job.with_journey()
   if periods.overlap(wanted) { return :on_duty(Timesheet.of(jobs).during(wanted)[0].job) }
 
-  breaches = rolling.find_breaches(periods.with_duty(wanted), rules)
+  added = periods.with_duty(wanted)
+  prove added.are_of(jobs + [new_job])
+  breaches = rolling.find_breaches(added, rules)
   first = breaches.first_where(breach => breach.window.end > wanted.start)
     else panic("a spell of work with a failing day has a breach")
   :breach(comparison.with_duty(first, Timesheet.of(jobs + [new_job])))
