@@ -83,9 +83,7 @@ fn find_obstacle(jobs: [Job], periods: Periods, new_job: Job, rules: Rules) -> O
   wanted = new_job.with_journey()
   if periods.overlap(wanted) { return :on_duty(Timesheet.of(jobs).during(wanted)[0].job) }
 
-  added = periods.with_duty(wanted)
-  prove added.are_of(jobs + [new_job])
-  breaches = rolling.find_breaches(added, rules)
+  breaches = rolling.find_breaches(periods.with_duty(wanted), rules)
   first = breaches.first_where(breach => breach.window.end > wanted.start)
     else panic("a spell of work with a failing day has a breach")
   :breach(comparison.with_duty(first, Timesheet.of(jobs + [new_job])))

@@ -165,7 +165,6 @@ pub fn find_failing_day(
   // The last day may end partway through a spell, whose own end is too late to count.
   if not passes_day(periods, last_end, rules) { return last_end }
 
-  prove windows.key_days_pass(spans, rules, duty.start, last_end)
   prove every end in duty.start + 1..last_end + 1 {
     if is_covered(spans, duty.start) { day_passes(spans, rules, end) }
   } by {
@@ -186,7 +185,6 @@ pub fn passes_day(periods: Periods, end: Minute, rules: Rules) -> Bool {
   spec all_pieces = windows.pieces(periods.spans, rules.min_gap, end - 24 * 60, end)
   proof rest_rules.empty_pieces_are_ignored(all_pieces, 1)
   proof rest_rules.empty_pieces_are_ignored(all_pieces, rules.max_pieces)
-  prove ends_in_rest == is_resting(periods.spans, rules.min_gap, end - 1)
   if ends_in_rest { pieces.sum() >= rules.min_rest } else { rules.faults(pieces).is_empty() }
 }
 

@@ -47,8 +47,6 @@ pub fn find_starts(periods: Periods, wanted: Span, rules: Rules) -> List<Span> {
       free.has(earlier) == is_clear(periods.spans, earlier, earlier + length)
     }
 
-    prove is_clear(nearby.spans, start, start + length)
-      == is_clear(periods.spans, start, start + length)
     if not nearby.overlap(Span { start, end: start + length }) { free.push(start) }
   }
 
@@ -78,7 +76,7 @@ fn rested_starts(periods: Periods, starts: [Minute], length: Size, rules: Rules)
 
   var rested = List<Minute>(), done = 0, batch_size = starts.size, suspect: Minute? = none
   while done < starts.size {
-    invariant 0 <= done <= starts.size and are_rising(rested)
+    // Each start that's done is settled as if it had been tried alone.
     invariant every start: Minute {
       rested.has(start)
         == (starts[..done].has(start) and leaves_rest(periods.spans, rules, start, start + length))
@@ -91,7 +89,6 @@ fn rested_starts(periods: Periods, starts: [Minute], length: Size, rules: Rules)
     added = periods.with_duty(duty)
     suspect = rolling.find_failing_day(added, duty, rules, suspect)
     proof windows.any_periods_decide(periods.spans, added.spans, rules, duty.start, duty.end)
-    prove (suspect is none) == leaves_rest(periods.spans, rules, duty.start, duty.end)
     if suspect is none {
       prove every start in batch { leaves_rest(periods.spans, rules, start, start + length) } by {
         spans = periods.spans
@@ -129,9 +126,6 @@ fn runs_of(minutes: [Minute]) -> List<Span> {
   var runs = List<Span>()
   for at, minute in minutes {
     invariant have_gaps(runs) and every run in runs { at > 0 and run.end <= minutes[at - 1] + 1 }
-    invariant every other: Int {
-      is_covered(runs, other) == any listed in minutes[..at] { listed == other }
-    }
 
     if runs.last() is some(last) and last.end == minute {
       runs[runs.size - 1] = Span { start: last.start, end: minute + 1 }

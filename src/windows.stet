@@ -126,12 +126,7 @@ pub proof fn allowed_job_keeps_the_pass(
     == (is_free(jobs, new_job.start, new_job.home) and all_days_pass(after.spans, rules))
 
   (from, to) = (new_job.start, new_job.home)
-  prove every minute: Int {
-    is_on_duty(jobs + [new_job], minute) == (is_on_duty(jobs, minute) or from <= minute < to)
-  }
-
   any_periods_decide(before.spans, after.spans, rules, from, to)
-  prove is_clear(before.spans, from, to) == is_free(jobs, from, to)
   if days_pass_around(after.spans, rules, from, to) {
     prove every end: Int { day_passes(after.spans, rules, end) } by {
       far_day_passes(before.spans, after.spans, rules, from, to, end)
@@ -153,10 +148,6 @@ pub proof fn more_work_gives_no_start(
     is_allowed(less.spans, rules, duty.start, duty.end)
   }
 
-  prove every minute: Int {
-    if is_covered(less.spans, minute) { is_covered(more.spans, minute) }
-  }
-
   less_work_leaves_rest(more.spans, less.spans, rules, duty.start, duty.end, duty.start, duty.end)
 }
 
@@ -176,6 +167,7 @@ pub proof fn shift_moves_the_starts(
   claim is_allowed(a.spans, rules, duty.start, duty.end)
     == is_allowed(b.spans, rules, moved_duty.start, moved_duty.end)
 
+  // Shifted jobs have shifted periods, and a start carries over in each direction.
   periods_follow_jobs(a, b, jobs, moved, shift)
   moved_job_is_allowed(a.spans, b.spans, duty, moved_duty, shift, rules)
   moved_job_is_allowed(b.spans, a.spans, moved_duty, duty, -shift, rules)

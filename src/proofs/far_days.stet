@@ -21,7 +21,6 @@ proof fn far_day_passes(spans: [Span], added: [Span], rules: Rules, from: Int, t
   } by {
     lost_rest_is_beside_the_job(spans, added, min_gap, from, to, lost)
     if end <= from {
-      prove every minute in end - 1..from + 1 { not is_resting(added, min_gap, minute) }
       work_gives_no_rest(added, rules, end, from + 1)
     } else {
       day_after_passes(spans, added, rules, from, to, gap_around(added, lost), end)
@@ -52,13 +51,8 @@ proof fn lost_rest_is_beside_the_job(
     and if lost < from { added[at].start == from } else { added[at - 1].end == to }
 
   prove not is_covered(spans, lost)
-  prove not is_covered(added, lost)
-  prove piece(added, min_gap, at, lost, lost + 1) == 0
-  prove 0 < at < added.size and added[at - 1].end <= lost < added[at].start
   (gap_start, gap_end) = (added[at - 1].end, added[at].start)
   prove is_covered(added, gap_start - 1) and is_covered(added, gap_end)
-  prove is_clear(added, gap_start, gap_end)
-  prove is_covered(added, from) and is_covered(added, to - 1)
   prove not (is_covered(spans, gap_start - 1) and is_covered(spans, gap_end))
 }
 
@@ -128,7 +122,6 @@ proof fn short_first_piece_is_spare(
 
   at = gap_around(spans, next_start)
   clear_time_misses(spans, start, next_start, at)
-  if at > 0 { clear_time_misses(spans, start, next_start, at - 1) }
   prove spans[at].start == next_start and (at == 0 or spans[at - 1].end <= start)
   prove every gap, length in whole_rests { length == 0 or length >= rules.min_gap } by {
     prove piece(spans, rules.min_gap, gap, end - 1, end) == 0

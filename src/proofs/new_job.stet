@@ -29,25 +29,11 @@ proof fn less_duty_leaves_the_rest(busier: [Span], spans: [Span], min_gap: Int, 
 
   claim is_resting(spans, min_gap, minute)
 
-  gap = busier.find_where(span => span.end > minute) else busier.size
+  // The minimum gap from `from` holds this minute, and has no duty on either roster.
+  gap = gap_around(busier, minute)
   from = if gap < busier.size { min(minute, busier[gap].start - min_gap) } else { minute }
-  prove from <= minute < from + min_gap
-  prove every free in from..from + min_gap { not is_covered(busier, free) }
-  prove every free in from..from + min_gap { not is_covered(spans, free) }
-
-  at = spans.find_where(span => span.end > minute) else spans.size
-  prove not is_covered(spans, minute)
-  if at < spans.size {
-    prove minute < spans[at].start
-    clear_time_misses(spans, from, from + min_gap, at)
-  }
-
-  if at > 0 {
-    prove spans[at - 1].end <= minute
-    clear_time_misses(spans, from, from + min_gap, at - 1)
-  }
-
-  prove piece(spans, min_gap, at, minute, minute + 1) > 0
+  at = gap_around(spans, minute)
+  if at < spans.size { clear_time_misses(spans, from, from + min_gap, at) }
 }
 
 proof fn less_duty_passes_around(busier: [Span], spans: [Span], rules: Rules, from: Int, to: Int) {
@@ -110,7 +96,7 @@ pub proof fn any_periods_decide(spans: [Span], added: [Span], rules: Rules, from
   }
 }
 
-// If `long` leaves a busier pilot enough rest, then so does any job inside it.
+// If the long job leaves a busier pilot enough rest, then so does any job inside it.
 pub proof fn less_work_leaves_rest(
   busier: [Span],
   spans: [Span],

@@ -89,8 +89,6 @@ proof fn another_piece_adds(pieces: [Int], least: Int, count: Int) {
 
   if pieces.size > 0 {
     earlier = pieces[..pieces.size - 1]
-    more_pieces_hold_more(earlier, count)
-    more_pieces_hold_more(earlier, count - 1)
     another_piece_adds(earlier, least, count)
     if count > 1 { another_piece_adds(earlier, least, count - 1) }
   }
@@ -105,11 +103,7 @@ pub proof fn shortest_piece_is_spare(pieces: [Int], more: [Int], at: Int, count:
   claim most_in(more, count) <= most_in(pieces, count)
     or pieces.sum() <= most_in(pieces, count - 1) <= most_in(pieces, count)
 
-  prove more.without(at) == pieces.without(at)
-
   any_piece_can_be_last(more, at, count)
-  any_piece_can_be_last(pieces, at, count)
-  if count > 1 { any_piece_can_be_last(pieces, at, count - 1) }
   more_pieces_hold_more(pieces, count)
   another_piece_adds(pieces.without(at), more[at], count)
 }

@@ -77,8 +77,6 @@ proof fn moved_job_is_allowed(
 
   (added_a, added_b) = (with_added(a, duty.start, duty.end), with_added(b, moved.start, moved.end))
   any_periods_decide(a, added_a, rules, duty.start, duty.end)
-  any_periods_decide(b, added_b, rules, moved.start, moved.end)
-  prove moves_into(a, b, shift) and moves_into(b, a, -shift)
   minutes_decide_spans(added_a, added_b, shift)
   if is_allowed(a, rules, duty.start, duty.end) {
     prove every end in moved.start + 1..moved.end + 1440 { day_passes(added_b, rules, end) } by {

@@ -117,10 +117,7 @@ proof fn working_day_between_passes(
   claim day_passes(spans, rules, end)
   decreases last_end - end
 
-  if end == last_end { return }
-  if is_resting(spans, rules.min_gap, end) {
-    spell_ends_with_a_period(spans, rules.min_gap, end)
-  } else {
+  if end < last_end and not is_resting(spans, rules.min_gap, end) {
     working_day_between_passes(spans, rules, from, last_end, end + 1)
     work_gives_no_rest(spans, rules, end, end + 1)
   }
