@@ -71,3 +71,4 @@
   that job's clock, though the starts are on TIME's.
 - The daily check plays no part. Periods that don't match the records still stop the run.
 - With no records, nobody can start on time, so the exit code is 1.
+- As in the comparison's last line, only the first count has thousands commas, as in `3,000 pilots`.

@@ -1,6 +1,7 @@
 # pilot-rest
 
-Checks harbor pilots' rest in two ways, and lists the rosters that they judge differently.
+Checks harbor pilots' rest in two ways, and lists the rosters that they judge differently. It can
+also say who can take a new job, and when.
 
 - **The daily check** is the old one, in C. It builds duty periods from the jobs, and subtracts them
   from each calendar day that a job is in, on that job's clock, which is the offset on its `start`.
@@ -42,7 +43,39 @@ The defaults follow the usual rule for seafarers.
 It exits with 0 if every roster passes the rolling check, 1 if any fails it, 2 for bad input or a
 missing main.foreign, and 3 if it couldn't finish. NOTES.md has the finer rules.
 
+## Who can take the next ship
+`--job-at TIME --job-minutes N --job-home N` describes a new job, and gives this report in place of
+the comparison. TIME is written as in the records, and records after it are jobs already booked. The
+job has 1 to 1440 minutes on the ship, and 0 to 1440 for the journey home. With these records:
+
+    pilot,start,end,journey_home
+    Ann,2027-01-04T18:00+01:00,2027-01-05T06:30+01:00,30
+    Bo,2027-01-04T23:00+01:00,2027-01-05T01:00+01:00,30
+    Bo,2027-01-05T03:00+01:00,2027-01-05T06:00+01:00,30
+
+`tmp/main jobs.csv --job-at 2027-01-05T08:00+01:00 --job-minutes 240 --job-home 45` prints:
+
+    Job of 240 min and 45 min home, wanted at 2027-01-05 08:00 (UTC+01:00)
+    Bo: can start on time
+      Starts 2027-01-05 08:00 to 2027-01-05 12:15
+      Starts 2027-01-05 12:30 to 2027-01-06 08:00
+    Ann: can start 540 min late
+      Starts 2027-01-05 17:00 to 2027-01-06 08:00
+    2 pilots: 1 on time, 1 late, 0 not within 24 hours
+
+Each minute from TIME to 24 hours later is tried. A pilot is allowed a start if the job and its
+journey home share no minute with their duty, and every rolling day that holds a minute of them
+passes. A `Starts` line gives the first and last start of a run, on TIME's clock. Whoever can start
+soonest comes first, and in a tie, whoever has been home longest.
+
+`--why` adds the reason for each pilot who can't start at TIME. That's the record that's in the way,
+as in `On duty: line 3`, or else the first breach that would end after TIME, which calls the job
+`new job`. The rule options work as above, and `--all` can't be used. It exits with 0 if anyone can
+start on time, 1 if nobody can, and 2 or 3 as above.
+
 ## Limits
+- The program doesn't know who's on leave, or of pilots with no records. Someone who's away is
+  offered starts like anyone else, and may come first for having been home longest.
 - The records give offsets and no time zone, so the day on which the clocks change is judged as 24
   hours, not 23 or 25.
 - Where spellings may vary, use a pilot number as the `pilot`. Åse and Ase, or Ann Lee and Lee Ann,
@@ -56,9 +89,9 @@ missing main.foreign, and 3 if it couldn't finish. NOTES.md has the finer rules.
 
 ## What's proved
 These hold for any jobs and any options, whenever there's a verdict. The proofs begin at a roster
-that has been read, and stop at its finished comparison, before that's put into words. They only
-know the jobs in that roster. So work that's missing from the file, or is under another spelling of
-the pilot's name, counts as rest.
+that has been read, and stop at its finished comparison or starts, before those are put into words.
+They only know the jobs in that roster. So work that's missing from the file, or is under another
+spelling of the pilot's name, counts as rest.
 
 Of the rolling check's verdict:
 - A roster passes if every 24 hours pass, starting at any minute, and otherwise it fails. Those that
@@ -82,6 +115,17 @@ Of its breaches:
 - It names the rules that those pieces break and no others, each with the right minutes. "Too many
   pieces" counts as broken only if the total is enough.
 
+Of the starts for a new job:
+- They're every allowed start from TIME to 24 hours later, and no other minute. They come in order
+  of time, with each unbroken run as one. None puts the pilot in two places at once.
+- A pilot who passes the rolling check still passes with the job recorded at any of them. At any
+  other possible start, they'd fail it or be in two places at once.
+- More work never gives a pilot a start that they didn't have.
+- Shifting the records and TIME together shifts every start by as much.
+- A record that `--why` names shares a minute with the job. A breach is only shown if none does. Its
+  window ends after TIME and, with the job added, doesn't pass and has the duty that's given as its
+  total.
+
 ## What's checked on every run
 Nothing is proved about the C code, so two of its answers are compared with the records.
 
@@ -101,12 +145,16 @@ periods are never refused.
 - Reading the records and the options, which includes each job's clock and refusing ditto marks.
   Telling which names are one pilot's, and choosing their spelling.
 - That of two jobs that begin together, the earlier line gets their shared minutes.
+- The order of the pilots for a new job. That `--why` gives a reason for just those who can't start
+  on time, that it's the first such record or breach, and that the breach is on the right clock.
 - Choosing the rosters to list, printing the report, and the exit codes.
 
 All that the command prints is compared with a slow model that goes minute by minute. That's done on
 generated records of several pilots, mixed together, with generated clocks and options, and on
 rosters of three days and of a month. Other tests give it a C module that's wrong or crashes. A
-script runs a million jobs, which take about 1.5 seconds and 170 MB.
+script runs a million jobs, which take about a second and 190 MB. Another asks which of 3,000 pilots
+can take a job, with a million between them, which takes about as long. If each had hundreds of
+rests in one day, as only a `--min-gap` of a few minutes allows, it could take 5 to 12 seconds.
 
 ## Where things are
 | Files | What they do |
@@ -116,6 +164,7 @@ script runs a million jobs, which take about 1.5 seconds and 170 MB.
 | src/periods.stet, src/timesheet.stet | Check the C periods, and credit each minute to a record |
 | src/daily.stet | Checks a day that the C module fails |
 | src/rolling.stet, src/rest_rules.stet | The rolling check |
-| src/windows.stet, src/proofs/ | Its definition, and the lemmas |
-| src/comparison.stet, src/report.stet | Run both checks, and word the result |
-| src/model.tests, src/model_report.tests | The slow model of both checks, and of the report |
+| src/starts.stet, src/availability.stet | Find a new job's starts, the pilots' order and why one can't start |
+| src/windows.stet, src/proofs/ | The definitions of a passing day and an allowed start, and the lemmas |
+| src/comparison.stet, src/report.stet | Run both checks, and word either report |
+| src/model.tests, src/model_report.tests | The slow model of both checks and the starts, and of the reports |
