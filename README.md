@@ -152,7 +152,7 @@ periods are never refused.
 All that the command prints is compared with a slow model that goes minute by minute. That's done on
 generated records of several pilots, mixed together, with generated clocks and options, and on
 rosters of three days and of a month. Other tests give it a C module that's wrong or crashes. A
-script runs a million jobs, which take about a second and 190 MB. Another asks which of 3,000 pilots
+script runs a million jobs, which take about a second and 170 MB. Another asks which of 3,000 pilots
 can take a job, with a million between them, which takes about as long. If each had hundreds of
 rests in one day, as only a `--min-gap` of a few minutes allows, it could take 5 to 12 seconds.
 

@@ -1,8 +1,12 @@
 // A pilot's jobs, as the records give them.
 import ./spans { Minute, Span, UtcOffset }
 
+// Lines count from 1, so this marks a new job, which has no record. An optional line would make
+// every job a fifth larger.
+pub const new_job_line = 0
+
 pub data Job {
-  line: Size?,  // the record's line in its file, or none for a new job that's being tried
+  line: Size,  // the record's line in its file
   start: Minute,
   off_ship: Minute,
   home: Minute,

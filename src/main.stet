@@ -7,7 +7,7 @@ import unicode
 import ./availability { Availability }
 import ./comparison { Comparison }
 import ./daily { WrongDay }
-import ./jobs { Job, Roster }
+import ./jobs { Job, Roster, new_job_line }
 import ./periods { WrongPeriods }
 import ./records { WrittenTime }
 import ./report
@@ -62,7 +62,8 @@ fn Options.new_job(self) -> Job? {
     fail Failure.bad_input("--job-at {problem.message}")
   }
 
-  Job { line: none, start, off_ship: start + on_ship, home: start + on_ship + journey, utc_offset }
+  off_ship = start + on_ship
+  Job { line: new_job_line, start, off_ship, home: off_ship + journey, utc_offset }
 }
 
 fn missing(option: Str) -> Failure {

@@ -2,7 +2,7 @@
 import random
 import sim
 import server/scenarios { CommandResult, run_command, start_command, write_file }
-import ./jobs { Job, Roster }
+import ./jobs { Job, Roster, new_job_line }
 import ./legacy { Legacy, ShortDay }
 import ./model
 import ./model_report { expected_report, expected_starts, local_time, offset_text }
@@ -730,7 +730,7 @@ test "mixed records get the model's starts, on any clocks and with any options" 
   rng.shuffle(edit rows)
   for at in 0..rows.size { rows[at].1.line = at + 2 }
   utc_offset = rng.between(-48, 52) * 15
-  new_job = Job { ..moved_to(likely_new_job(edit rng), wanted), line: none, utc_offset }
+  new_job = Job { ..moved_to(likely_new_job(edit rng), wanted), line: new_job_line, utc_offset }
   (rules, explains) = (likely_rules(edit rng), rng.chance(0.75))
 
   stdout = expected_starts(expected_rosters(rows), new_job, rules, explains)

@@ -1,6 +1,6 @@
 // The report that a user should read, worked out from the records a minute at a time. Like
 // model.tests, it calls none of the program's code.
-import ./jobs { Job, Roster }
+import ./jobs { Job, Roster, new_job_line }
 import ./model
 import ./rest_rules { Rules }
 import ./samples { moved_to }
@@ -128,12 +128,12 @@ fn faults_text(pieces: [Int], rules: Rules) -> Text {
 }
 
 fn label_of(job: Job) -> Text {
-  if job.line is some(line) { "line {line}" } else { "new job" }
+  if job.line == new_job_line { "new job" } else { "line {job.line}" }
 }
 
 // The record that a minute is counted for, if it's on duty.
 fn credited_job(jobs: [Job], minute: Int) -> Job? {
-  jobs.filter(job => job.start <= minute < job.home).min_by(job => (job.start, job.line else 0))
+  jobs.filter(job => job.start <= minute < job.home).min_by(job => (job.start, job.line))
 }
 
 fn window_rows(roster: Roster, end: Int, rests: [(Int, Int)], utc_offset: Int) -> List<Row> {

@@ -4,7 +4,7 @@ import unicode
 import zone
 import ./availability { Availability }
 import ./comparison { Comparison, Finding }
-import ./jobs { Job }
+import ./jobs { Job, new_job_line }
 import ./rest_rules { Fault, Rules }
 import ./spans { Minute, Span, UtcOffset }
 
@@ -125,7 +125,7 @@ fn minutes_table(finding: Finding) -> Text {
 }
 
 fn job_label(job: Job) -> Text {
-  if job.line is some(line) { "line {line}" } else { "new job" }
+  if job.line == new_job_line { "new job" } else { "line {job.line}" }
 }
 
 fn span_text(span: Span, utc_offset: UtcOffset) -> Text {

@@ -1,4 +1,4 @@
-import ./jobs { Job, Roster }
+import ./jobs { Job, Roster, new_job_line }
 import ./model
 import ./model_report { expected_report, why_text }
 import ./samples { DrawnJob, DrawnRules, Hours, job_between, jobs_of, on_clock, rules_of }
@@ -66,7 +66,7 @@ test "the reason that a pilot can't start on time is the model's" (
   var jobs = jobs_of(drawn.map(row => row.0))
   for at in 0..jobs.size { jobs[at].utc_offset = drawn[at].1 }
   (roster, rules) = (Roster { pilot: "Ann", jobs }, rules_of(limits))
-  new_job = Job { ..job_between(0, hours * 60, journey: 30), line: none, utc_offset }
+  new_job = Job { ..job_between(0, hours * 60, journey: 30), line: new_job_line, utc_offset }
 
   plain = starts_text(Availability.of(roster, new_job, rules, false), new_job, rules)
   why = if model.is_allowed(jobs, new_job, rules) { "" } else { why_text(roster, new_job, rules) }
@@ -75,7 +75,7 @@ test "the reason that a pilot can't start on time is the model's" (
 
 test "the breach that's in the way may end days later, on a booked job's clock" {
   booked = Job { ..job_between(600, 6000), line: 2, utc_offset: 60 }
-  new_job = Job { ..job_between(0, 60), line: none }
+  new_job = Job { ..job_between(0, 60), line: new_job_line }
   ann = Availability.of(Roster { pilot: "Ann", jobs: [booked] }, new_job, Rules {}, true)
   expect starts_text(ann, new_job, Rules {}).lines()[..2] == [
     "Ann: can't start within 24 hours",

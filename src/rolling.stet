@@ -204,9 +204,10 @@ fn rests_in(periods: Periods, window: Span, min_gap: Int) -> List<Span> {
 
   spans = periods.spans
   first = spans.partition_point(span => span.start <= window.start)
-  last = spans.partition_point(span => span.end < window.end)
+  spec last = spans.partition_point(span => span.end < window.end)
   var rests = List<Span>()
-  for at in first..last + 1 {
+  for at in first..spans.size + 1 {
+    invariant at <= last + 1
     invariant rests.map(rest => rest.end - rest.start) == pieces[..at].filter(piece => piece != 0)
     invariant every rest in rests {
       at > 0
@@ -223,6 +224,7 @@ fn rests_in(periods: Periods, window: Span, min_gap: Int) -> List<Span> {
       }
     }
 
+    if at > 0 and spans[at - 1].end >= window.end { break }
     if has_rest_before(periods, at, min_gap) {
       start = if at == 0 { window.start } else { max(window.start, spans[at - 1].end) }
       end = if at == spans.size { window.end } else { min(window.end, spans[at].start) }
