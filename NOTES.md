@@ -1,9 +1,19 @@
 # Notes
 
+## Open question for the owner
+**May a pilot who's still short of rest after `--from`'s TIME pass?** Taken as no. The ticket leaves
+out each breach that ends by TIME, but the windows that end in the first hours of the next rest can
+be short too. After a job from 00:00 to 15:00, `--from` 16:00 would keep the short calendar day and
+pass the rolling check, against rules 1 and 5. So if no breach ends after TIME, but a window that
+ends after it fails, the last breach is still shown and the roster fails. That can't be kept to the
+rosters that fail the daily check, since the verdict would then depend on midnight, against rules 2
+and 8. The cost is that a breach which ended under `--min-rest` minutes before TIME may be repeated.
+
 ## Rules that must always hold
 1. A roster passes only if every rolling day, starting at any minute, keeps the rules, and it fails
-   only if one doesn't.
-2. Shifting a whole roster by the same number of minutes never changes the new verdict.
+   only if one doesn't. With `--from`, that's every rolling day that ends after TIME.
+2. Shifting a whole roster by the same number of minutes never changes the new verdict. With
+   `--from`, TIME is shifted too.
 3. Gaps shorter than the association's minimum never count as rest. Nor does time on a job or on
    the journey home.
 4. Every reported breach names a window whose duty minutes can be added up from the records.
@@ -21,14 +31,17 @@
     any other possible start, they'd fail it or be in two places at once.
 11. More work never gives a pilot a start that they didn't have.
 12. Shifting the records and TIME together shifts every start by as much.
+13. Every breach that's shown with `--from` is one that `--all` shows without it, line for line, and
+    none that ends after TIME is lost.
 
 ## Other rules
 - A roster is all of one pilot's records. Names are one pilot if they differ only in case, spacing,
   invisible characters, the kind of apostrophe or hyphen, or a letter's form, such as full width.
   I, i, İ and ı are one letter. Otherwise accents count. A name with nothing to see is blank.
 - The comparison lists rosters in the order in which their pilots first appear.
-- A roster is judged as a whole. One that fails both checks in January is only listed with `--all`,
-  even if it has a breach in February that the daily check misses.
+- A roster is judged as a whole, or with `--from`, by all that remains. One that fails both checks
+  in January is only listed with `--all`, or with a `--from` that leaves January out, even if it has
+  a breach in February that the daily check misses.
 - The time before a roster's first job and after its last is rest. So a file should begin a day
   before the time that matters.
 - A pilot's name is spelled as in their earliest job. Of jobs that tie, the lowest offset wins.
@@ -60,6 +73,12 @@
 - Each of the four columns has to be in the header just once, in any case. Others may share a name.
 - There's no verdict on anyone either if the C module crashes, or if its periods or a day that it
   fails don't match the records.
+- In the last line of either report, no count has thousands commas.
+
+### With `--from`
+- A calendar day that ends after TIME is judged even if all of its jobs ended before TIME.
+- TIME's offset only says which minute it is. Nothing is judged or printed on its clock.
+- `--why` is one of the options for a new job, so it can't go with `--from` either.
 
 ### For a new job
 - Pilots with the same first start go by when they last got home before it, which may be from a job
@@ -71,4 +90,3 @@
   that job's clock, though the starts are on TIME's.
 - The daily check plays no part. Periods that don't match the records still stop the run.
 - With no records, nobody can start on time, so the exit code is 1.
-- As in the comparison's last line, only the first count has thousands commas, as in `3,000 pilots`.
