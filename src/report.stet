@@ -25,8 +25,13 @@ fn summary(comparisons: [Comparison]) -> Text {
   differ = comparisons.count(roster => roster.differs())
   fail_both = comparisons.count(roster => not roster.passes_daily() and not roster.passes_rolling())
   pass_both = comparisons.count(roster => roster.passes_daily() and roster.passes_rolling())
-  rosters = comparisons.size.with_noun("roster", "rosters")
+  rosters = count_text(comparisons.size, "roster")
   "{rosters}: {differ} judged differently, {fail_both} failing both, {pass_both} passing both\n"
+}
+
+// Unlike `with_noun`, this writes no thousands commas.
+fn count_text(count: Size, noun: Str) -> Text {
+  if count == 1 { "1 {noun}" } else { "{count} {noun}s" }
 }
 
 fn verdicts_text(roster: Comparison, rules: Rules) -> Text {
@@ -55,7 +60,7 @@ pub fn write_starts<E>(pilots: [Availability], new_job: Job, rules: Rules, add: 
   on_time = pilots.count(pilot => pilot.delay(new_job) == 0)
   unable = pilots.count(pilot => pilot.starts.is_empty())
   late = pilots.size - on_time - unable
-  all = pilots.size.with_noun("pilot", "pilots")
+  all = count_text(pilots.size, "pilot")
   add("{all}: {on_time} on time, {late} late, {unable} not within 24 hours\n")
 }
 

@@ -46,6 +46,17 @@ test "rosters that the checks agree on are only listed on request" {
   expect lines.has("Cy: passes the daily check, passes the rolling check")
 }
 
+test "no count in the last line of either report has commas" {
+  expect render(List.filled(3000, judged("Ann", [])), Rules {}, false)
+    == "3000 rosters: 0 judged differently, 0 failing both, 3000 passing both\n"
+
+  new_job = job_between(0, 60)
+  pilot = Availability.of(Roster { pilot: "Ann", jobs: [] }, new_job, Rules {}, false)
+  var text = ""
+  write_starts(List.filled(3000, pilot), new_job, Rules {}, piece => text.add(piece))
+  expect text.ends_with("\n3000 pilots: 3000 on time, 0 late, 0 not within 24 hours\n")
+}
+
 test "every window, line number, time and total is the model's" (
   drawn: List<DrawnJob>,
   limits: DrawnRules,

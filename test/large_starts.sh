@@ -18,4 +18,4 @@ awk 'BEGIN {
 
 timeout 30 "$PROGRAM" jobs.csv --job-at 2027-01-13T00:10Z --job-minutes 1 --job-home 0 --why > out
 test "$(grep -c '^  Window 2027-01-14 06:07 to 2027-01-15 06:07' out)" = 1000
-test "$(tail -n 1 out)" = '3,000 pilots: 2000 on time, 0 late, 1000 not within 24 hours'
+test "$(tail -n 1 out)" = '3000 pilots: 2000 on time, 0 late, 1000 not within 24 hours'
