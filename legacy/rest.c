@@ -62,7 +62,7 @@ static bool comes_before(struct rest_day a, struct rest_day b) {
 
 bool rest_find_short_day(const struct rest_job *jobs, size_t job_count,
                          const struct rest_span *periods, size_t period_count, int64_t min_rest,
-                         struct rest_day *found) {
+                         int64_t from, struct rest_day *found) {
   // With any other minimum, a day that a job fills is short, so no job has over two days to judge.
   if (min_rest <= 0) return false;
 
@@ -70,7 +70,8 @@ bool rest_find_short_day(const struct rest_job *jobs, size_t job_count,
   int64_t last_passed = INT64_MIN;  // A midnight. The next job is often in the same day.
   for (size_t i = 0; i < job_count; i++) {
     struct rest_job job = jobs[i];
-    struct rest_day day = {.midnight = midnight_before(job.span.start, job.utc_offset),
+    int64_t first_minute = job.span.start > from ? job.span.start : from;
+    struct rest_day day = {.midnight = midnight_before(first_minute, job.utc_offset),
                            .utc_offset = job.utc_offset};
     for (; day.midnight < job.span.end; day.midnight += MINUTES_PER_DAY) {
       if (is_found && !comes_before(day, *found)) break;

@@ -30,9 +30,10 @@ struct rest_day {
 // The daily check. It judges each calendar day in which a job has a minute, on that job's clock. If
 // any has under `min_rest` minutes left, it sets `*found` to the one that begins first, or in a tie
 // the one with the lowest offset, and returns true. The jobs may be in any order, and the periods
-// have to be the ones that rest_build_periods makes of them.
+// have to be the ones that rest_build_periods makes of them. Days that end at or before `from` are
+// left out, so pass INT64_MIN to judge them all.
 bool rest_find_short_day(const struct rest_job *jobs, size_t job_count,
                          const struct rest_span *periods, size_t period_count, int64_t min_rest,
-                         struct rest_day *found);
+                         int64_t from, struct rest_day *found);
 
 #endif

@@ -2,7 +2,7 @@
 // again from the records before it's reported.
 import ./jobs { Job, count_duty, count_on_ship, is_on_duty, is_on_ship }
 import ./legacy { Legacy, ShipTime, ShortDay }
-import ./spans { DayMinutes, Span, minutes_per_day }
+import ./spans { DayMinutes, Minute, Span, is_after, minutes_per_day }
 import ./timesheet { Timesheet }
 
 pub data WrongDay {}
@@ -23,13 +23,18 @@ pub spec fn is_short(day: ShortDay, jobs: [Job], min_rest: Int) -> Bool {
     and day.rest < min_rest
 }
 
-pub fn find_short_day(jobs: [Job], min_rest: DayMinutes) -> ShortDay? {
-  claim if succeeds and result is some(day) { is_short(day, jobs, min_rest) }
+// Leaves out the days that end at or before `from`.
+pub fn find_short_day(jobs: [Job], min_rest: DayMinutes, from: Minute? = none) -> ShortDay? {
+  claim if succeeds and result is some(day) {
+    is_short(day, jobs, min_rest) and is_after(day.midnight + 24 * 60, from)
+  }
 
   on_ships = jobs.map(job => ShipTime { span: job.without_journey(), utc_offset: job.utc_offset })
-  day = try Legacy.find_short_day(on_ships, min_rest)
+  day = try Legacy.find_short_day(on_ships, min_rest, from)
 
   window = Span { start: day.midnight, end: day.midnight + minutes_per_day }
+  if from is some(time) and window.end <= time { fail WrongDay {} }
+
   is_calendar_day = (day.midnight + day.utc_offset) % minutes_per_day == 0
   has_job = jobs.any(job => job.utc_offset == day.utc_offset and job.is_on_ship_in(window))
   rest = minutes_per_day - minutes_on_ship(jobs, window)

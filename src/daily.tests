@@ -1,6 +1,6 @@
 import ./model
 import ./rest_rules { Rules }
-import ./samples { DrawnJob, RestHours, job_between, jobs_of, on_clock }
+import ./samples { DrawnJob, Nudge, RestHours, StartHour, job_between, jobs_of, on_clock }
 import ./spans { UtcOffset }
 
 // The first day has 540 minutes off the ship, and the second has 600.
@@ -55,6 +55,24 @@ test "a job of a thousand years has a short day, unless no rest is required" {
   expect find_short_day(jobs, 0) is none
 }
 
+test "a day is left out once it has ended, and until then it's judged whole" {
+  expect find_short_day(two_long_days(), 601, from: 1379)
+    == ShortDay { midnight: -60, utc_offset: 60, rest: 540 }
+  expect find_short_day(two_long_days(), 601, from: 1380)
+    == ShortDay { midnight: 1380, utc_offset: 60, rest: 600 }
+  expect find_short_day(two_long_days(), 601, from: 2820) is none
+}
+
+test "a day is refused if it should have been left out" {
+  Legacy.find_short_day.answer_next(ShortDay { midnight: -60, utc_offset: 60, rest: 540 })
+  expect find_short_day(two_long_days(), 600, from: 1380) fails WrongDay {}
+}
+
+test "a job of a thousand years has a short day in its last year" {
+  expect find_short_day([job_on(60, 0, 525_960_000)], 1, from: 525_600_000)
+    == ShortDay { midnight: 525_599_940, utc_offset: 60, rest: 0 }
+}
+
 // There are few, so that jobs often share one. The last two have the same midnights.
 table Clock | utc_offset: UtcOffset {
   winter    | 60
@@ -79,14 +97,28 @@ test "on several clocks, the short day is the model's" (
       .map(day => ShortDay { midnight: day.midnight, utc_offset: day.utc_offset, rest: day.rest })
 }
 
+test "from any time, the short day is the model's" (
+  drawn: List<(DrawnJob, Clock)>,
+  hours: RestHours,
+  from_hour: StartHour,
+  nudge: Nudge,
+) {
+  (jobs, from) = (jobs_on_clocks(drawn), from_hour * 60 + nudge)
+  expect find_short_day(jobs, hours * 60, from)
+    == model.first_short_day(jobs, Rules { min_rest: hours * 60 }, from)
+      .map(day => ShortDay { midnight: day.midnight, utc_offset: day.utc_offset, rest: day.rest })
+}
+
 test "another job never mends a short day, or changes a day that it has no minute in" (
   drawn: List<(DrawnJob, Clock)>,
   hours: RestHours,
+  from_hour: StartHour?,
 ) {
   jobs = jobs_on_clocks(drawn)
+  from: Minute? = from_hour.map(hour => hour * 60)
   for at, added in jobs {
-    before = find_short_day(jobs[..at], hours * 60)
-    after = find_short_day(jobs[..at + 1], hours * 60)
+    before = find_short_day(jobs[..at], hours * 60, from)
+    after = find_short_day(jobs[..at + 1], hours * 60, from)
     if before is some(was) { expect after is some(now) and now.midnight <= was.midnight }
     if after is some(day)
         and (added.off_ship <= day.midnight or added.start >= day.midnight + 1440) {

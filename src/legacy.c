@@ -31,7 +31,8 @@ static SpanList legacy_build_periods(SpanList jobs) {
   return periods;
 }
 
-static ShortDayOrNone legacy_find_short_day(ShipTimeList on_ships, int64_t min_rest) {
+static ShortDayOrNone legacy_find_short_day(ShipTimeList on_ships, int64_t min_rest,
+                                            IntOrNone from) {
   struct rest_job *jobs = allocate(on_ships.size, sizeof *jobs);
   struct rest_span *periods = allocate(on_ships.size, sizeof *periods);
   for (size_t i = 0; i < on_ships.size; i++) {
@@ -41,7 +42,8 @@ static ShortDayOrNone legacy_find_short_day(ShipTimeList on_ships, int64_t min_r
   size_t period_count = rest_build_periods(periods, on_ships.size);
 
   struct rest_day day = {0};
-  bool is_found = rest_find_short_day(jobs, on_ships.size, periods, period_count, min_rest, &day);
+  bool is_found = rest_find_short_day(jobs, on_ships.size, periods, period_count, min_rest,
+                                      from.is_some ? from.value : INT64_MIN, &day);
   free(periods);
   free(jobs);
 

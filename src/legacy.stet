@@ -13,6 +13,7 @@ pub port Legacy {
 
   // The old check. It builds the periods, subtracts them from each calendar day that a job has a
   // minute in, on that job's clock. Of the days that have under `min_rest` left, it returns the one
-  // that begins first, or in a tie the one with the lowest offset.
-  find_short_day(on_ships: [ShipTime], min_rest: DayMinutes) readonly -> ShortDay?
+  // that begins first, or in a tie the one with the lowest offset. It leaves out the days that
+  // end at or before `from`.
+  find_short_day(on_ships: [ShipTime], min_rest: DayMinutes, from: Minute?) readonly -> ShortDay?
 }

@@ -27,7 +27,7 @@ test "the periods hold just the minutes of the jobs" (drawn: List<(i8, Small)>) 
 }
 
 fn short_day_on_clock(jobs: [Span], utc_offset: UtcOffset, min_rest: DayMinutes) -> ShortDay? {
-  Legacy.find_short_day(jobs.map(span => ShipTime { span, utc_offset }), min_rest)
+  Legacy.find_short_day(jobs.map(span => ShipTime { span, utc_offset }), min_rest, none)
 }
 
 test "a calendar day needs the minimum and no more" {

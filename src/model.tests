@@ -86,6 +86,6 @@ fn judged_days(jobs: [Job]) -> List<Day> {
   })
 }
 
-pub fn first_short_day(jobs: [Job], rules: Rules) -> Day? {
-  judged_days(jobs).first_where(day => day.rest < rules.min_rest)
+pub fn first_short_day(jobs: [Job], rules: Rules, from: Int = Int.min_value()) -> Day? {
+  judged_days(jobs).first_where(day => day.rest < rules.min_rest and day.midnight + 1440 > from)
 }

@@ -88,7 +88,7 @@ test "a roster that passes also passes the old check" (
   (jobs, rules) = (jobs_of(drawn), rules_of(limits))
   if breaches_of(jobs, rules).is_empty() {
     on_ships = jobs.map(job => ShipTime { span: job.without_journey(), utc_offset })
-    expect Legacy.find_short_day(on_ships, rules.min_rest) is none
+    expect Legacy.find_short_day(on_ships, rules.min_rest, none) is none
   }
 }
 

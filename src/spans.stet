@@ -15,3 +15,8 @@ pub type UtcOffset = Int where -minutes_per_day < it < minutes_per_day
 pub data Span { start: Minute, end: Minute } where start < end
 
 pub fn Span.length(self) -> Size { @end - @start }
+
+// Whether a report from this time covers a day that has this end. With no time, it covers them all.
+pub spec fn is_after(end: Int, from: Minute?) -> Bool {
+  if from is some(time) { end > time } else { true }
+}
