@@ -106,6 +106,18 @@ pub fn find_breaches(periods: Periods, rules: Rules) -> List<Breach> {
   breaches
 }
 
+// Leaves out the breaches that end at or before `from`. But a pilot can still be short of rest for
+// some hours after a breach. If nothing else would fail them, that breach stays, or they'd pass
+// with a day that ends after `from` and breaks a rule, even one that the daily check fails.
+pub fn find_remaining_breaches(periods: Periods, rules: Rules, from: Minute?) -> List<Breach> {
+  breaches = find_breaches(periods, rules)
+  time = from else return breaches
+  later = breaches.filter(breach => breach.window.end > time)
+  if not later.is_empty() or passes_day(periods, time + 1, rules) { return later }
+
+  [breaches.last() else panic("a roster with a failing day has a breach")]
+}
+
 // Judges the day that ends with the period at `last`.
 fn judge_day(periods: Periods, last: Size, rules: Rules) -> Breach? {
   require last < periods.spans.size

@@ -2,7 +2,7 @@ import ./jobs { Job }
 import ./legacy { Legacy, ShipTime }
 import ./model
 import ./samples {
-  DrawnJob, DrawnRules, StartHour, job_between, jobs_of, minutes, rules_of, shifted,
+  DrawnJob, DrawnRules, Nudge, StartHour, job_between, jobs_of, minutes, rules_of, shifted,
 }
 import ./spans { UtcOffset }
 
@@ -90,6 +90,45 @@ test "a roster that passes also passes the old check" (
     on_ships = jobs.map(job => ShipTime { span: job.without_journey(), utc_offset })
     expect Legacy.find_short_day(on_ships, rules.min_rest, none) is none
   }
+}
+
+fn ends_from(jobs: [Job], from: Minute, rules: Rules = Rules {}) -> List<Int> {
+  find_remaining_breaches(Periods.build(jobs), rules, from).map(breach => Int(breach.window.end))
+}
+
+test "a breach that has ended stays while the pilot is short of rest, if there's no later one" {
+  // The days that end from 841 to 1499 have under 600 minutes of rest.
+  jobs = [job_between(-9000, -8100), job_between(0, 900)]
+  expect ends_from(jobs, each(899, 900, 1498)) == [900]
+  expect ends_from(jobs, 1499).is_empty()
+
+  busier = jobs[..] + [job_between(9000, 9900)]
+  expect ends_from(busier, 899) == [900, 9900]
+  expect ends_from(busier, each(900, 1498, 1499)) == [9900]
+}
+
+test "from any time, a roster fails just if a window that ends after it does" (
+  drawn: List<DrawnJob>,
+  limits: DrawnRules,
+  nudge: Nudge,
+) {
+  (jobs, rules) = (jobs_of(drawn), rules_of(limits))
+  failing = model.failing_ends(jobs, rules)
+  for hour in -40..75 {
+    from = hour * 60 + nudge
+    expect ends_from(jobs, from, rules).is_empty() == failing.all(end => end <= from)
+  }
+}
+
+test "shifting the records and the time together only moves the breaches" (
+  drawn: List<DrawnJob>,
+  limits: DrawnRules,
+  from_hour: StartHour,
+  shift: i32,
+) {
+  (jobs, rules, from) = (jobs_of(drawn), rules_of(limits), from_hour * 60)
+  expect ends_from(shifted(jobs, shift), from + shift, rules)
+    == ends_from(jobs, from, rules).map(end => end + shift)
 }
 
 test "any one day is judged as the model judges it" (drawn: List<DrawnJob>, limits: DrawnRules) {
