@@ -7,7 +7,7 @@ import ./legacy { ShortDay }
 import ./periods { Periods, have_gaps, is_covered }
 import ./rest_rules { Rules }
 import ./rolling { Breach }
-import ./spans { UtcOffset }
+import ./spans { Minute, UtcOffset }
 import ./timesheet { Entry, Timesheet }
 import ./windows
 
@@ -78,7 +78,8 @@ pub spec fn Finding.is_real(self, jobs: [Job], rules: Rules) -> Bool {
   }
 }
 
-pub fn Comparison.of(roster: Roster, rules: Rules) -> Comparison {
+// Given `from`, it goes only by the days that end after that time.
+pub fn Comparison.of(roster: Roster, rules: Rules, from: Minute? = none) -> Comparison {
   claim if succeeds {
     windows.is_verdict(result.passes_rolling(), roster.jobs, rules)
   }
@@ -126,10 +127,10 @@ pub fn Comparison.of(roster: Roster, rules: Rules) -> Comparison {
     daily.is_short(day, roster.jobs, rules.min_rest)
   }
 
-  short_day = daily.find_short_day(roster.jobs, rules.min_rest)
+  short_day = daily.find_short_day(roster.jobs, rules.min_rest, from)
   periods = Periods.build(roster.jobs)
   sheet = Timesheet.of(roster.jobs)
-  breaches = rolling.find_breaches(periods, rules)
+  breaches = rolling.find_remaining_breaches(periods, rules, from)
   findings = breaches.map(breach => with_duty(breach, sheet))
   prove findings.map(finding => finding.breach) == breaches
 

@@ -12,7 +12,7 @@ import ./periods { WrongPeriods }
 import ./records { WrittenTime }
 import ./report
 import ./rest_rules { Positive, Rules }
-import ./spans { DayMinutes, minutes_per_day }
+import ./spans { DayMinutes, Minute, minutes_per_day }
 
 const usual = Rules {}
 
@@ -23,6 +23,7 @@ type JobMinutes = Int where 1 <= it <= minutes_per_day
 data Options {
   file: cli.File?,  // CSV with the columns pilot, start, end and journey_home
   all: Bool,  // also list the rosters that the checks agree on
+  from: Text?,  // leave out the breaches and days that are over by this time
   min_rest: DayMinutes = usual.min_rest,  // the rest that a day needs
   min_unbroken: DayMinutes = usual.min_unbroken,  // how long one piece of it has to be
   max_pieces: Positive = usual.max_pieces,  // how many pieces it may come in
@@ -35,10 +36,21 @@ data Options {
 
 Options is cli.Cli {
   file as "FILE",
+  from as "--from TIME",
   min_rest as "--min-rest MINUTES",
   min_unbroken as "--min-unbroken MINUTES",
   min_gap as "--min-gap MINUTES",
   job_at as "--job-at TIME"
+}
+
+// Returns the time that the comparison begins at, if any.
+fn Options.from_minute(self) -> Minute? {
+  time = try @from
+  if @job_at is not none or @job_minutes is not none or @job_home is not none or @why {
+    fail Failure.bad_input("--from can't go with --job-at, --job-minutes, --job-home or --why")
+  }
+
+  read_time("--from", time).minute
 }
 
 // Returns the job that the options describe, if any.
@@ -58,12 +70,15 @@ fn Options.new_job(self) -> Job? {
   time = @job_at else fail missing("--job-at")
   on_ship = @job_minutes else fail missing("--job-minutes")
   journey = @job_home else fail missing("--job-home")
-  WrittenTime { minute: start, utc_offset } = records.parse_time(unicode.trim(time)) catch problem {
-    fail Failure.bad_input("--job-at {problem.message}")
-  }
-
+  WrittenTime { minute: start, utc_offset } = read_time("--job-at", time)
   off_ship = start + on_ship
   Job { line: new_job_line, start, off_ship, home: off_ship + journey, utc_offset }
+}
+
+fn read_time(option: Str, time: Str) -> WrittenTime {
+  records.parse_time(unicode.trim(time)) catch problem {
+    fail Failure.bad_input("{option} {problem.message}")
+  }
 }
 
 fn missing(option: Str) -> Failure {
@@ -82,6 +97,7 @@ fn run(options: Options) -> Bool {
 
   Options { min_rest, min_unbroken, max_pieces, min_gap, .. } = options
   rules = Rules { min_rest, min_unbroken, max_pieces, min_gap }
+  from = options.from_minute()
   new_job = options.new_job()
 
   input = io.reader_or_stdin(options.file?.path()).read_all() catch e {
@@ -94,7 +110,7 @@ fn run(options: Options) -> Bool {
     if new_job is some(job) {
       offer(job, rosters, rules, options.why)
     } else {
-      compare(rosters, rules, options.all)
+      compare(rosters, rules, from, options.all)
     }
   } catch failure {
     fail Failure.unfinished(match failure {
@@ -105,8 +121,8 @@ fn run(options: Options) -> Bool {
   }
 }
 
-fn compare(rosters: [Roster], rules: Rules, lists_all: Bool) -> Bool {
-  comparisons = rosters.map(roster => Comparison.of(roster, rules))
+fn compare(rosters: [Roster], rules: Rules, from: Minute?, lists_all: Bool) -> Bool {
+  comparisons = rosters.map(roster => Comparison.of(roster, rules, from))
   io.with_stdout(print => report.write(comparisons, rules, lists_all, piece => print(piece)))
   comparisons.all(roster => roster.passes_rolling())
 }
