@@ -7,8 +7,8 @@ import ./legacy { Legacy, ShortDay }
 import ./model
 import ./model_report { expected_report, expected_starts, local_time, offset_text }
 import ./samples {
-  DrawnJob, DrawnRules, days_of_jobs, job_between, jobs_of, likely_new_job, likely_rules, minutes,
-  month_of_jobs, moved_to, rules_of, shifted,
+  DrawnJob, DrawnRules, Nudge, StartHour, days_of_jobs, job_between, jobs_of, likely_new_job,
+  likely_rules, minutes, month_of_jobs, moved_to, rules_of, shifted,
 }
 import ./spans { Span, UtcOffset }
 
@@ -270,14 +270,25 @@ fn rule_options(rules: Rules) -> Text {
     + " --max-pieces {rules.max_pieces} --min-gap {rules.min_gap}"
 }
 
+fn from_option(from: WrittenTime) -> Text {
+  "--from {local_time(from.minute, from.utc_offset).replace(" ", "T")}{offset_text(from.utc_offset)}"
+}
+
 // Gives the command these rows and options, and expects all that it prints to be the model's.
-fn expect_models_report(rows: [(Writing, Job)], rules: Rules, lists_all: Bool) {
+fn expect_models_report(
+  rows: [(Writing, Job)],
+  rules: Rules,
+  lists_all: Bool,
+  from: WrittenTime? = none,
+) {
   rosters = expected_rosters(rows)
-  stdout = expected_report(rosters, rules, lists_all)
+  stdout = expected_report(rosters, rules, lists_all, from?.minute else Int.min_value())
   all_pass = stdout.contains(" 0 judged differently, 0 failing both")
 
   input = header + rows.map(((writing, job)) => writing.row(job)).join("")
-  options = rule_options(rules) + (if lists_all { " --all" } else { "" })
+  options = rule_options(rules)
+    + (if lists_all { " --all" } else { "" })
+    + (if from is some(time) { " {from_option(time)}" } else { "" })
   with_tool(() => {
     expect run_command(options, input: input)
       == CommandResult { exit_code: if all_pass { 0 } else { 1 }, stdout }
@@ -301,6 +312,23 @@ test "mixed records get the model's report, on any clocks and with any options" 
   jobs = shifted(jobs_of(drawn.map(row => row.1)), era.minute)
   rows = List.filled_by(drawn.size, at => (drawn[at].0, jobs[at]))
   expect_models_report(rows, rules_of(limits), lists_all)
+}
+
+test "from any time, mixed records get the model's report" (
+  drawn: List<(Writing, DrawnJob)>,
+  era: Era,
+  limits: DrawnRules,
+  lists_all: Bool,
+  from_hour: StartHour,
+  nudge: Nudge,
+  utc_offset: UtcOffset,
+) with scenarios {
+  jobs = shifted(jobs_of(drawn.map(row => row.1)), era.minute)
+  rows = List.filled_by(drawn.size, at => (drawn[at].0, jobs[at]))
+
+  // Half a day is added so that the time is often after the last job.
+  from = WrittenTime { minute: era.minute + (from_hour + 12) * 60 + nudge, utc_offset }
+  expect_models_report(rows, rules_of(limits), lists_all, from)
 }
 
 test "a month of mixed records gets the model's report" (seed: u64) with scenarios {

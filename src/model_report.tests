@@ -7,11 +7,16 @@ import ./samples { moved_to }
 
 data Row { label: Text, minutes: Int, note: Text = "" }
 
-pub fn expected_report(rosters: [Roster], rules: Rules, lists_all: Bool) -> Text {
+pub fn expected_report(
+  rosters: [Roster],
+  rules: Rules,
+  lists_all: Bool,
+  from: Int = Int.min_value(),
+) -> Text {
   var text = "", by_checks_passed = [0, 0, 0]
   for roster in rosters {
-    daily = short_day_text(roster, rules)
-    rolling = breach_texts(roster, rules).map(((_, breach)) => breach).join("")
+    daily = short_day_text(roster, rules, from)
+    rolling = remaining_text(roster, rules, from)
     checks_passed = Int(daily.is_empty()) + Int(rolling.is_empty())
     by_checks_passed[checks_passed] += 1
     if lists_all or checks_passed == 1 {
@@ -79,11 +84,22 @@ fn verdict(complaints: Str) -> Text {
   if complaints.is_empty() { "passes" } else { "fails" }
 }
 
-fn short_day_text(roster: Roster, rules: Rules) -> Text {
-  day = model.first_short_day(roster.jobs, rules) else return ""
+fn short_day_text(roster: Roster, rules: Rules, from: Int) -> Text {
+  day = model.first_short_day(roster.jobs, rules, from) else return ""
   date = local_time(day.midnight, day.utc_offset).replace(" 00:00", "")
   "  Calendar day {date} ({clock_name(day.utc_offset)})\n"
     + "    Too little rest: {day.rest} min, where {rules.min_rest} are required\n"
+}
+
+// The breaches that end after `from`. With none, it's the last, if any window after `from` fails.
+fn remaining_text(roster: Roster, rules: Rules, from: Int) -> Text {
+  breaches = breach_texts(roster, rules)
+  (last_end, last) = breaches.last() else return ""
+  if last_end <= from and model.failing_ends(roster.jobs, rules).any(end => end > from) {
+    return last
+  }
+
+  breaches.filter(((end, _)) => end > from).map(((_, breach)) => breach).join("")
 }
 
 // Returns each breach's text, with the end of its window.

@@ -20,6 +20,11 @@ test "$code" = 1
 test "$(grep -c 'Window ....-..-28 02:00' out)" = 12000
 test "$(tail -n 1 out)" = '1 roster: 1 judged differently, 0 failing both, 0 passing both'
 
+code=0
+timeout 60 "$PROGRAM" jobs.csv --from 2500-01-01T00:00Z > out || code=$?
+test "$code" = 1
+test "$(grep -c 'Window ....-..-28 02:00' out)" = 6000
+
 # A million jobs of seven thousand years each, on 1,440 clocks. Judging each one's days in turn
 # would never finish either.
 awk 'BEGIN {
@@ -33,5 +38,11 @@ code=0
 timeout 60 "$PROGRAM" jobs.csv --all > out || code=$?
 test "$code" = 1
 grep -q 'Calendar day 2000-01-01 (UTC+23:59)' out
+
+code=0
+timeout 60 "$PROGRAM" jobs.csv --all --from 8000-01-01T00:00Z > out || code=$?
+test "$code" = 1
+grep -q 'Calendar day 8000-01-01 (UTC+23:59)' out
+
 timeout 60 "$PROGRAM" jobs.csv --min-rest 0 --min-unbroken 0 > out
 test "$(cat out)" = '1 roster: 0 judged differently, 0 failing both, 1 passing both'
