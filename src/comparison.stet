@@ -7,7 +7,7 @@ import ./legacy { ShortDay }
 import ./periods { Periods, have_gaps, is_covered }
 import ./rest_rules { Rules }
 import ./rolling { Breach }
-import ./spans { Minute, UtcOffset }
+import ./spans { Minute, UtcOffset, is_after }
 import ./timesheet { Entry, Timesheet }
 import ./windows
 
@@ -81,7 +81,7 @@ pub spec fn Finding.is_real(self, jobs: [Job], rules: Rules) -> Bool {
 // Given `from`, it goes only by the days that end after that time.
 pub fn Comparison.of(roster: Roster, rules: Rules, from: Minute? = none) -> Comparison {
   claim if succeeds {
-    windows.is_verdict(result.passes_rolling(), roster.jobs, rules)
+    windows.is_verdict(result.passes_rolling(), roster.jobs, rules, from)
   }
 
   claim if succeeds {
@@ -103,28 +103,40 @@ pub fn Comparison.of(roster: Roster, rules: Rules, from: Minute? = none) -> Comp
           result.findings.map(finding => finding.breach),
           periods.spans,
           rules,
+          from,
         )
     }
   }
 
-  // No pilot passes who, by the records, is short of real rest in any 24 hours.
+  // A breach that's over by `from` is only ever shown alone.
+  claim if succeeds {
+    every finding in result.findings {
+      is_after(finding.breach.window.end, from) or result.findings.size == 1
+    }
+  }
+
+  // No pilot passes who, by the records, is short of real rest in any 24 hours that are judged.
   claim if succeeds and result.passes_rolling() {
     every end: Int {
-      count_rest(roster.jobs, rules.min_gap, end - 24 * 60, end) >= rules.min_rest
+      if is_after(end, from) {
+        count_rest(roster.jobs, rules.min_gap, end - 24 * 60, end) >= rules.min_rest
+      }
     }
   }
 
   // Nor does one who breaks the old rule, wherever midnight falls and whatever the C code says.
   claim if succeeds and result.passes_rolling() {
     every end: Int {
-      24 * 60 - count_on_ship(roster.jobs, end - 24 * 60, end) >= rules.min_rest
+      if is_after(end, from) {
+        24 * 60 - count_on_ship(roster.jobs, end - 24 * 60, end) >= rules.min_rest
+      }
     }
   }
 
   // The new check never passes a roster that the old one fails.
   claim if succeeds and result.passes_rolling() { result.passes_daily() }
   claim if succeeds and result.short_day is some(day) {
-    daily.is_short(day, roster.jobs, rules.min_rest)
+    daily.is_short(day, roster.jobs, rules.min_rest) and is_after(day.midnight + 24 * 60, from)
   }
 
   short_day = daily.find_short_day(roster.jobs, rules.min_rest, from)
@@ -142,7 +154,7 @@ pub fn Comparison.of(roster: Roster, rules: Rules, from: Minute? = none) -> Comp
   }
 
   prove every end: Int {
-    if findings.is_empty() {
+    if findings.is_empty() and is_after(end, from) {
       count_rest(roster.jobs, rules.min_gap, end - 24 * 60, end) >= rules.min_rest
         and 24 * 60 - count_on_ship(roster.jobs, end - 24 * 60, end) >= rules.min_rest
     }

@@ -5,7 +5,7 @@
 // its end for any that it loses at its start.
 import ./periods { Periods, have_gaps, is_covered }
 import ./rest_rules { Fault, Rules }
-import ./spans { Minute, Span, minutes_per_day }
+import ./spans { Minute, Span, is_after, minutes_per_day }
 import ./windows { day_passes, is_resting, spell_lasts }
 
 // A rolling day that breaks the rules, with the parts of it that count as rest.
@@ -40,15 +40,20 @@ spec fn are_all_the_rest(rests: [Span], window: Span, spans: [Span], min_gap: In
 }
 
 // Each breach ends with a spell of work of its own, and they're in order of time. If any day that
-// ends during a spell breaks a rule, that spell has a breach.
-pub spec fn are_one_for_each_bad_spell(breaches: [Breach], spans: [Span], rules: Rules) -> Bool {
+// ends during a spell breaks a rule, that spell has a breach, unless it's over by `from`.
+pub spec fn are_one_for_each_bad_spell(
+  breaches: [Breach],
+  spans: [Span],
+  rules: Rules,
+  from: Minute?,
+) -> Bool {
   every at, breach in breaches {
     spell_lasts(spans, rules.min_gap, breach.window.end - 1, breach.window.end)
       and every earlier in 0..at { breaches[earlier].window.end < breach.window.end }
   }
     and every day_end: Int {
       every spell_end: Int {
-        if spell_lasts(spans, rules.min_gap, day_end - 1, spell_end) {
+        if spell_lasts(spans, rules.min_gap, day_end - 1, spell_end) and is_after(spell_end, from) {
           day_passes(spans, rules, day_end) or has_breach_at(breaches, spell_end)
         }
       }
@@ -63,7 +68,7 @@ spec fn has_breach_at(breaches: [Breach], end: Int) -> Bool {
 pub fn find_breaches(periods: Periods, rules: Rules) -> List<Breach> {
   claim result.is_empty() == windows.all_days_pass(periods.spans, rules)
   claim every breach in result { breach.is_real(periods.spans, rules) }
-  claim are_one_for_each_bad_spell(result, periods.spans, rules)
+  claim are_one_for_each_bad_spell(result, periods.spans, rules, none)
 
   var breaches = List<Breach>()
   for at in 0..periods.spans.size {
@@ -110,10 +115,43 @@ pub fn find_breaches(periods: Periods, rules: Rules) -> List<Breach> {
 // some hours after a breach. If nothing else would fail them, that breach stays, or they'd pass
 // with a day that ends after `from` and breaks a rule, even one that the daily check fails.
 pub fn find_remaining_breaches(periods: Periods, rules: Rules, from: Minute?) -> List<Breach> {
+  claim result.is_empty() == windows.days_pass_after(periods.spans, rules, from)
+  claim every breach in result { breach.is_real(periods.spans, rules) }
+  claim are_one_for_each_bad_spell(result, periods.spans, rules, from)
+
+  // Each is one that's found without `from`, and none that ends after it is lost.
+  spec all = find_breaches(periods, rules)
+  claim every breach in result { all.has(breach) }
+  claim every breach in all {
+    if is_after(breach.window.end, from) { result.has(breach) }
+  }
+
+  // The only old breach that can stay is the last of all.
+  claim every breach in result {
+    is_after(breach.window.end, from) or (result.size == 1 and all.last() == breach)
+  }
+
   breaches = find_breaches(periods, rules)
   time = from else return breaches
   later = breaches.filter(breach => breach.window.end > time)
-  if not later.is_empty() or passes_day(periods, time + 1, rules) { return later }
+  if not later.is_empty() { return later }
+  if passes_day(periods, time + 1, rules) {
+    prove every at, span in periods.spans {
+      if time < span.end and windows.is_rest_gap(periods.spans, rules.min_gap, at + 1) {
+        day_passes(periods.spans, rules, span.end)
+      }
+    } by {
+      windows.rest_ends_the_spell(periods.spans, rules.min_gap, at)
+    }
+
+    prove every end: Int {
+      if end > time { day_passes(periods.spans, rules, end) }
+    } by {
+      windows.later_day_passes(periods.spans, rules, time, end)
+    }
+
+    return []
+  }
 
   [breaches.last() else panic("a roster with a failing day has a breach")]
 }

@@ -6,7 +6,7 @@ part proofs/far_days, proofs/gaps, proofs/more_work, proofs/new_job, proofs/shif
 import ./jobs { Job, are_shifted, count_rest, has_all_duty_of, is_free, is_in_long_gap, is_on_duty }
 import ./periods { Periods, adds_duty, have_gaps, is_clear, is_covered }
 import ./rest_rules { Rules, most_in }
-import ./spans { Minute, Span }
+import ./spans { Minute, Span, is_after }
 
 pub spec fn is_rest_gap(spans: [Span], min_gap: Int, at: Int) -> Bool {
   if 0 < at < spans.size { spans[at].start - spans[at - 1].end >= min_gap } else { true }
@@ -45,6 +45,13 @@ pub spec fn all_days_pass(spans: [Span], rules: Rules) -> Bool {
   every end: Int { day_passes(spans, rules, end) }
 }
 
+// Every day passes that ends after `from`. With no such time, that's all of them.
+pub spec fn days_pass_after(spans: [Span], rules: Rules, from: Minute?) -> Bool {
+  every end: Int {
+    if is_after(end, from) { day_passes(spans, rules, end) }
+  }
+}
+
 // Every day passes that holds a minute of `from..to`.
 pub spec fn days_pass_around(spans: [Span], rules: Rules, from: Int, to: Int) -> Bool {
   every end in from + 1..to + 24 * 60 { day_passes(spans, rules, end) }
@@ -63,52 +70,56 @@ pub spec fn is_allowed(spans: [Span], rules: Rules, from: Int, to: Int) -> Bool 
   is_clear(spans, from, to) and leaves_rest(spans, rules, from, to)
 }
 
-// Whether `passes` is the right verdict on these jobs.
-pub spec fn is_verdict(passes: Bool, jobs: [Job], rules: Rules) -> Bool {
+// Whether `passes` is the right verdict on these jobs, from this time.
+pub spec fn is_verdict(passes: Bool, jobs: [Job], rules: Rules, from: Minute?) -> Bool {
   any periods: Periods {
-    periods.are_of(jobs) and passes == all_days_pass(periods.spans, rules)
+    periods.are_of(jobs) and passes == days_pass_after(periods.spans, rules, from)
   }
 }
 
-// Shifting a whole roster by the same number of minutes never changes its verdict.
+// Shifting a whole roster, and any time that it's judged from, by the same number of minutes never
+// changes its verdict.
 pub proof fn shift_keeps_the_verdict(
   jobs: [Job],
   moved: [Job],
+  from: Minute?,
+  moved_from: Minute?,
   shift: Int,
   rules: Rules,
   passes: Bool,
 ) {
-  require are_shifted(jobs, moved, shift), is_verdict(passes, jobs, rules)
-  claim not is_verdict(not passes, moved, rules)
+  require are_shifted(jobs, moved, shift), is_moved(from, moved_from, shift)
+  require is_verdict(passes, jobs, rules, from)
+  claim not is_verdict(not passes, moved, rules, moved_from)
 
   prove every a: Periods {
     every b: Periods {
       if a.are_of(jobs) and b.are_of(moved) {
-        all_days_pass(a.spans, rules) == all_days_pass(b.spans, rules)
+        days_pass_after(a.spans, rules, from) == days_pass_after(b.spans, rules, moved_from)
       }
     }
   } by {
     periods_follow_jobs(a, b, jobs, moved, shift)
 
     // A pass carries over in each direction.
-    moved_days_pass(a.spans, b.spans, shift, rules)
-    moved_days_pass(b.spans, a.spans, -shift, rules)
+    moved_days_pass(a.spans, b.spans, from, moved_from, shift, rules)
+    moved_days_pass(b.spans, a.spans, moved_from, from, -shift, rules)
   }
 }
 
 // More work never turns a failing roster into a passing one.
-pub proof fn more_work_never_mends(jobs: [Job], busier: [Job], rules: Rules) {
-  require has_all_duty_of(busier, jobs), is_verdict(false, jobs, rules)
-  claim not is_verdict(true, busier, rules)
+pub proof fn more_work_never_mends(jobs: [Job], busier: [Job], rules: Rules, from: Minute?) {
+  require has_all_duty_of(busier, jobs), is_verdict(false, jobs, rules, from)
+  claim not is_verdict(true, busier, rules, from)
 
   prove every less: Periods {
     every more: Periods {
-      if less.are_of(jobs) and more.are_of(busier) and all_days_pass(more.spans, rules) {
-        all_days_pass(less.spans, rules)
+      if less.are_of(jobs) and more.are_of(busier) and days_pass_after(more.spans, rules, from) {
+        days_pass_after(less.spans, rules, from)
       }
     }
   } by {
-    less_work_passes(less, more, jobs, busier, rules)
+    less_work_passes(less, more, jobs, busier, rules, from)
   }
 }
 

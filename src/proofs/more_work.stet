@@ -8,10 +8,17 @@ spec fn rests_only_when(busier: [Span], spans: [Span], min_gap: Int, from: Int, 
   }
 }
 
-proof fn less_work_passes(less: Periods, more: Periods, jobs: [Job], busier: [Job], rules: Rules) {
+proof fn less_work_passes(
+  less: Periods,
+  more: Periods,
+  jobs: [Job],
+  busier: [Job],
+  rules: Rules,
+  from: Minute?,
+) {
   require less.are_of(jobs), more.are_of(busier), has_all_duty_of(busier, jobs)
-  require all_days_pass(more.spans, rules)
-  claim all_days_pass(less.spans, rules)
+  require days_pass_after(more.spans, rules, from)
+  claim days_pass_after(less.spans, rules, from)
 
   prove every minute: Int {
     if is_resting(more.spans, rules.min_gap, minute) {
@@ -22,7 +29,9 @@ proof fn less_work_passes(less: Periods, more: Periods, jobs: [Job], busier: [Jo
     rest_is_the_long_gaps(less, jobs, rules.min_gap, minute)
   }
 
-  prove every end: Int { day_passes(less.spans, rules, end) } by {
+  prove every end: Int {
+    if is_after(end, from) { day_passes(less.spans, rules, end) }
+  } by {
     more_rest_passes(more.spans, less.spans, rules, end)
   }
 }

@@ -7,6 +7,14 @@ spec fn are_moved(a: [Span], b: [Span], shift: Int) -> Bool {
   }
 }
 
+spec fn is_moved(from: Minute?, moved: Minute?, shift: Int) -> Bool {
+  if from is some(time) {
+    moved is some(moved_time) and moved_time == time + shift
+  } else {
+    moved is none
+  }
+}
+
 // Each minute of `a` is in `b` once it's shifted.
 spec fn moves_into(a: [Span], b: [Span], shift: Int) -> Bool {
   every minute: Int {
@@ -40,16 +48,23 @@ proof fn minutes_decide_spans(a: [Span], b: [Span], shift: Int) {
   }
 }
 
-proof fn moved_days_pass(a: [Span], b: [Span], shift: Int, rules: Rules) {
-  require have_gaps(b), are_moved(a, b, shift)
-  claim if all_days_pass(a, rules) { all_days_pass(b, rules) }
+proof fn moved_days_pass(
+  a: [Span],
+  b: [Span],
+  from: Minute?,
+  moved_from: Minute?,
+  shift: Int,
+  rules: Rules,
+) {
+  require are_moved(a, b, shift), is_moved(from, moved_from, shift)
+  claim if days_pass_after(a, rules, from) { days_pass_after(b, rules, moved_from) }
 
-  if all_days_pass(a, rules) {
-    prove every at in 0..b.size { day_passes(b, rules, b[at].end) } by {
-      moved_day_passes(a, b, shift, rules, a[at].end)
+  if days_pass_after(a, rules, from) {
+    prove every end: Int {
+      if is_after(end, moved_from) { day_passes(b, rules, end) }
+    } by {
+      moved_day_passes(a, b, shift, rules, end - shift)
     }
-
-    prove every end: Int { day_passes(b, rules, end) } by { every_day_passes(b, rules, end) }
   }
 }
 

@@ -138,3 +138,25 @@ pub proof fn day_between_passes(spans: [Span], rules: Rules, from: Int, last_end
     working_day_between_passes(spans, rules, from, last_end, end)
   }
 }
+
+// Slides the window earlier, to the start of the rest that it ends in or else to the first day that
+// ends after `from`.
+pub proof fn later_day_passes(spans: [Span], rules: Rules, from: Int, end: Int) {
+  require have_gaps(spans), day_passes(spans, rules, from + 1), from < end
+  require every at, span in spans {
+    if from < span.end and is_rest_gap(spans, rules.min_gap, at + 1) {
+      day_passes(spans, rules, span.end)
+    }
+  }
+
+  claim day_passes(spans, rules, end)
+  decreases end - from
+
+  if not is_resting(spans, rules.min_gap, end - 1) {
+    working_day_between_passes(spans, rules, from, spans[spans.size - 1].end, end)
+  } else if end > from + 1 {
+    later_day_passes(spans, rules, from, end - 1)
+    pieces_count_the_rest(spans, rules.min_gap, end - 1440, end)
+    pieces_count_the_rest(spans, rules.min_gap, end - 1441, end - 1)
+  }
+}
