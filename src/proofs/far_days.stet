@@ -53,7 +53,6 @@ proof fn lost_rest_is_beside_the_job(
   prove not is_covered(spans, lost)
   (gap_start, gap_end) = (added[at - 1].end, added[at].start)
   prove is_covered(added, gap_start - 1) and is_covered(added, gap_end)
-  prove not (is_covered(spans, gap_start - 1) and is_covered(spans, gap_end))
 }
 
 // The day begins in the short gap `at`, just after the job.

@@ -25,6 +25,7 @@ proof fn less_work_passes(
       is_resting(less.spans, rules.min_gap, minute)
     }
   } by {
+    // A long gap in the busier roster lies within one in the other.
     rest_is_the_long_gaps(more, busier, rules.min_gap, minute)
     rest_is_the_long_gaps(less, jobs, rules.min_gap, minute)
   }
@@ -77,8 +78,6 @@ proof fn cut_rests_hold_less(
   } else {
     start = if last > 0 { max(from, busier[last - 1].end) } else { from }
     cut_rests_hold_less(busier, spans, min_gap, from, start, last, count - 1)
-    prove every minute in start..start + length { is_resting(spans, min_gap, minute) }
-
     unbroken_rest_is_one_piece(spans, min_gap, from, to, start, start + length, count)
   }
 }

@@ -65,6 +65,7 @@ pub proof fn grown_piece_can_be_chosen(shorter: [Int], longer: [Int], grown: Int
   require 0 <= grown < shorter.size, count >= 1
   claim most_in(shorter, count - 1) + (longer[grown] - shorter[grown]) <= most_in(longer, count)
 
+  // Choose the grown piece, and then the best of the others.
   any_piece_can_be_last(longer, grown, count)
   longer_pieces_hold_more(shorter.without(grown), longer.without(grown), count - 1)
   more_pieces_hold_more(shorter.without(grown), count - 1)

@@ -156,6 +156,8 @@ pub proof fn later_day_passes(spans: [Span], rules: Rules, from: Int, end: Int) 
     working_day_between_passes(spans, rules, from, spans[spans.size - 1].end, end)
   } else if end > from + 1 {
     later_day_passes(spans, rules, from, end - 1)
+
+    // This day gains a minute of rest on the one before, and loses at most one.
     pieces_count_the_rest(spans, rules.min_gap, end - 1440, end)
     pieces_count_the_rest(spans, rules.min_gap, end - 1441, end - 1)
   }
