@@ -37,11 +37,39 @@ And `tmp/main test/jobs.csv` begins:
 | `--max-pieces N` | 2 | How many pieces it may come in |
 | `--min-gap MINUTES` | 60 | The shortest gap that counts as rest |
 | `--all` | | Also lists the rosters that fail both checks or pass both, which are otherwise just counted |
+| `--from TIME` | | Leaves out the breaches and days that are over by then |
 
 The defaults follow the usual rule for seafarers.
 
 It exits with 0 if every roster passes the rolling check, 1 if any fails it, 2 for bad input or a
 missing main.foreign, and 3 if it couldn't finish. NOTES.md has the finer rules.
+
+## Reporting from a given time
+`--from TIME` leaves out each breach and calendar day that ends at or before TIME, which is written
+as in the records. The verdicts, the list, the counts and the exit code go by what remains. Earlier
+records still count as duty, so a window or a day that TIME falls in is judged and printed whole.
+With these records, Ann fails both checks in January, which keeps her off the list:
+
+    pilot,start,end,journey_home
+    Ann,2027-01-12T05:00+01:00,2027-01-12T20:00+01:00,30
+    Ann,2027-02-09T16:00+01:00,2027-02-10T06:00+01:00,45
+
+But `tmp/main jobs.csv --from 2027-02-01T00:00+01:00` prints:
+
+    Ann: passes the daily check, fails the rolling check
+      Window 2027-02-09 06:45 to 2027-02-10 06:45 (UTC+01:00)
+        Too little rest: 555 min, where 600 are required
+        line 3    885  2027-02-09 16:00 to 2027-02-10 06:45
+        all duty  885
+        rest 1    555  2027-02-09 06:45 to 2027-02-09 16:00
+        all rest  555  in 1 piece
+
+    1 roster: 1 judged differently, 0 failing both, 0 passing both
+
+There's one exception. If a pilot has no breach after TIME, but is still short of rest in 24 hours
+that end after it, their last breach is shown and they fail. NOTES.md says why.
+
+`--from` works with `--all` and the rule options, but not with those for a new job.
 
 ## Who can take the next ship
 `--job-at TIME --job-minutes N --job-home N` describes a new job, and gives this report in place of
@@ -95,18 +123,23 @@ spelling of the pilot's name, counts as rest.
 
 Of the rolling check's verdict:
 - A roster passes if every 24 hours pass, starting at any minute, and otherwise it fails. Those that
-  end during a rest need only the total. src/windows.stet has the exact definition.
-- Shifting a whole roster by the same number of minutes never changes the verdict.
+  end during a rest need only the total. src/windows.stet has the exact definition. With `--from`,
+  "every 24 hours" means those that end after TIME, here and below.
+- Shifting a whole roster by the same number of minutes never changes the verdict, if any
+  `--from` is shifted too.
 - More work never turns a failing roster into a passing one, whether it's more jobs, longer ones or
   longer journeys home.
 - A gap shorter than the minimum never counts as rest, and nor does a job or a journey home. A
   roster that passes has the required rest in every 24 hours, without those.
-- A roster that passes also keeps the daily check's rule, wherever midnight falls.
+- A roster that passes also keeps the daily check's rule in every 24 hours, wherever midnight
+  falls.
 
 Of its breaches:
 - Each breach's window is 24 hours that don't pass. A spell of work, from one rest to the next, gets
   one breach if any window that ends during it doesn't pass, and otherwise none. They come in order
   of time.
+- With `--from`, that holds for the spells that end after TIME, so none of their breaches is lost.
+  An earlier breach is only shown if it's the roster's last, and 24 hours that end after TIME fail.
 - Each of a breach's lines of duty lies within the record that it names. They add up to its total,
   which is the number of minutes in the window that any record covers. Each of those minutes is
   shown once, and a shared one never goes to a job that began later than another.
@@ -131,8 +164,8 @@ Nothing is proved about the C code, so two of its answers are compared with the 
 
 - The periods that it builds for the rolling check have to hold just the minutes of duty.
 - A day that it fails has to be a calendar day on the clock of a job that has a minute on the ship
-  in it. It has to have the rest that C says, and that has to be too little. So no roster is ever
-  said to fail the daily check and pass the rolling one.
+  in it, and has to end after any `--from`. It has to have the rest that C says, and that has to be
+  too little. So no roster is ever said to fail the daily check and pass the rolling one.
 
 If either is wrong, there's no verdict on anyone, and the exit code is 3. It's proved that these
 checks let no such answer through, that the report isn't printed after one, and that the right
@@ -144,6 +177,7 @@ periods are never refused.
   short day, or changes a day that it has no minute in.
 - Reading the records and the options, which includes each job's clock and refusing ditto marks.
   Telling which names are one pilot's, and choosing their spelling.
+- That a breach is printed with the same lines with `--from` as without it.
 - That of two jobs that begin together, the earlier line gets their shared minutes.
 - The order of the pilots for a new job. That `--why` gives a reason for just those who can't start
   on time, that it's the first such record or breach, and that the breach is on the right clock.
