@@ -118,13 +118,13 @@ start on time, 1 if nobody can, and 2 or 3 as above.
 ## What's proved
 These hold for any jobs and any options, whenever there's a verdict. The proofs begin at a roster
 that has been read, and stop at its finished comparison or starts, before those are put into words.
-They only know the jobs in that roster. So work that's missing from the file, or is under another
-spelling of the pilot's name, counts as rest.
+They only know the jobs in that roster. So work counts as rest if it's missing from the file, is
+hidden by stray quotes, or has another spelling or a ditto mark in place of the pilot's name.
 
 Of the rolling check's verdict:
-- A roster passes if every 24 hours pass, starting at any minute, and otherwise it fails. Those that
-  end during a rest need only the total. src/windows.stet has the exact definition. With `--from`,
-  "every 24 hours" means those that end after TIME, here and below.
+- A roster passes if every 24 hours keep the rules, starting at any minute, and otherwise it fails.
+  If the 24 hours end during a rest, only their total rest is judged. src/windows.stet has the exact
+  definition. With `--from`, "every 24 hours" means those that end after TIME, here and below.
 - Shifting a whole roster by the same number of minutes never changes the verdict, if any
   `--from` is shifted too.
 - More work never turns a failing roster into a passing one, whether it's more jobs, longer ones or
@@ -134,15 +134,15 @@ Of the rolling check's verdict:
 - A roster that passes also keeps the daily check's rule in every 24 hours, wherever midnight
   falls.
 
-Of its breaches:
-- Each breach's window is 24 hours that don't pass. A spell of work, from one rest to the next, gets
-  one breach if any window that ends during it doesn't pass, and otherwise none. They come in order
-  of time.
+Of the breaches in the comparison:
+- Each breach's window is 24 hours that break a rule. A spell of work, from one rest to the next,
+  gets one breach if any window that ends during it breaks a rule, and otherwise none. Breaches come
+  in order of time.
 - With `--from`, that holds for the spells that end after TIME, so none of their breaches is lost.
   An earlier breach is only shown if it's the roster's last, and 24 hours that end after TIME fail.
 - Each of a breach's lines of duty lies within the record that it names. They add up to its total,
   which is the number of minutes in the window that any record covers. Each of those minutes is
-  shown once, and a shared one never goes to a job that began later than another.
+  shown once. Where jobs overlap, it goes to one that began first.
 - A breach's clock is that of the record that its window's last minute is counted for.
 - A breach shows all of its window's rest and nothing else, with each unbroken rest as one piece.
 - It names the rules that those pieces break and no others, each with the right minutes. "Too many
@@ -155,9 +155,10 @@ Of the starts for a new job:
   other possible start, they'd fail it or be in two places at once.
 - More work never gives a pilot a start that they didn't have.
 - Shifting the records and TIME together shifts every start by as much.
-- A record that `--why` names shares a minute with the job. A breach is only shown if none does. Its
-  window ends after TIME and, with the job added, doesn't pass and has the duty that's given as its
-  total.
+- A record that `--why` names overlaps the new job at TIME, counting both journeys home. It only
+  shows a breach if no record overlaps.
+- That breach's window ends after TIME. With the new job added, the window breaks a rule, and its
+  total of duty is right. It may hold no minute of the new job.
 
 ## What's checked on every run
 Nothing is proved about the C code, so two of its answers are compared with the records.
