@@ -1,14 +1,5 @@
 # Notes
 
-## Open question for the owner
-**May a pilot who's still short of rest after `--from`'s TIME pass?** Taken as no. The ticket leaves
-out each breach that ends by TIME, but the windows that end in the first hours of the next rest can
-be short too. After a job from 00:00 to 15:00, `--from` 16:00 would keep the short calendar day and
-pass the rolling check, against rules 1 and 5. So if no breach ends after TIME, but a window that
-ends after it fails, the last breach is still shown and the roster fails. That can't be kept to the
-rosters that fail the daily check, since the verdict would then depend on midnight, against rules 2
-and 8. The cost is that a breach which ended under `--min-rest` minutes before TIME may be repeated.
-
 ## Rules that must always hold
 1. A roster passes only if every rolling day, starting at any minute, keeps the rules, and it fails
    only if one doesn't. With `--from`, that's every rolling day that ends after TIME.
@@ -76,6 +67,9 @@ and 8. The cost is that a breach which ended under `--min-rest` minutes before T
 - In the last line of either report, no count has thousands commas.
 
 ### With `--from`
+- A pilot who's still short of rest after TIME fails, as rule 1 requires. If none of their breaches
+  ends after TIME, the last is shown, so one that ended under `--min-rest` minutes before TIME may
+  be repeated.
 - A calendar day that ends after TIME is judged even if all of its jobs ended before TIME.
 - TIME's offset only says which minute it is. Nothing is judged or printed on its clock.
 - `--why` is one of the options for a new job, so it can't go with `--from` either.

@@ -67,7 +67,7 @@ But `tmp/main jobs.csv --from 2027-02-01T00:00+01:00` prints:
     1 roster: 1 judged differently, 0 failing both, 0 passing both
 
 There's one exception. If a pilot has no breach after TIME, but is still short of rest in 24 hours
-that end after it, their last breach is shown and they fail. NOTES.md says why.
+that end after it, their last breach is shown and they fail.
 
 `--from` works with `--all` and the rule options, but not with those for a new job.
 
