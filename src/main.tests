@@ -55,6 +55,13 @@ test "the exit code is the rolling check's verdict, even if the checks agree" wi
   })
 }
 
+// Two jobs that make sixteen hours on end, with these cells for their pilots.
+fn sixteen_hours(first: Str, second: Str) -> Text {
+  header
+    + "{first},2027-01-04T00:00Z,2027-01-04T08:00Z,0\n"
+    + "{second},2027-01-04T08:00Z,2027-01-04T16:00Z,0\n"
+}
+
 test "sixteen hours on end fail, though the name is typed in two ways" with scenarios {
   (first, second) = each(
     ("Ann Lee", "Ann Lee\u{200b}"),
@@ -65,11 +72,8 @@ test "sixteen hours on end fail, though the name is typed in two ways" with scen
     ("O'Neil", "O’Neil"),
     ("Anne-Marie", "Anne\u{2011}Marie"),
   )
-  input = header
-    + "{first},2027-01-04T00:00Z,2027-01-04T08:00Z,0\n"
-    + "{second},2027-01-04T08:00Z,2027-01-04T16:00Z,0\n"
   with_tool(() => {
-    expect run_command("", input: input) == CommandResult {
+    expect run_command("", input: sixteen_hours(first, second)) == CommandResult {
       exit_code: 1,
       stdout: "1 roster: 0 judged differently, 1 failing both, 0 passing both\n",
     }
@@ -397,6 +401,19 @@ test "two ditto marks don't hide the job between them" with scenarios {
     expect run_command("", input: in_the_middle) == expected
     write_file("jobs.csv", at_the_end)
     expect run_command("jobs.csv") == expected
+  })
+}
+
+const job_at_ten = "--job-at 2027-01-04T10:00Z --job-minutes 120 --job-home 0"
+
+test "a mark in place of the pilot stops either report" with scenarios {
+  with_tool(() => {
+    for mark in ["\"\"\"\"", "”", "\u{3003}", "''", "-", "\u{2800}", "ʻ", "ʼ"] {
+      for options in ["", job_at_ten] {
+        expect run_command(options, input: sixteen_hours("Ann", mark))
+          == refused("line 3: pilot must have a letter or a digit")
+      }
+    }
   })
 }
 
