@@ -106,6 +106,47 @@ test "a name that leaves no mark is blank" (seed: u64) {
     == "2 pilot blank"
 }
 
+fn all_chars_with(properties: [Str]) -> List<Char> {
+  var chars = List<Char>()
+  for property in properties {
+    bounds = unicode.property_ranges(property) else panic("no such property")
+    for at in 0..bounds.size by 2 {
+      for code in bounds[at]..=bounds[at + 1] {
+        chars.push(Char.of(u32(code)) else panic("a surrogate"))
+      }
+    }
+  }
+
+  chars
+}
+
+// Unicode's punctuation and symbols, without those that are a letter in another form, such as Ⓐ.
+fn all_punctuation() -> List<Char> {
+  letters = Set.of(all_chars_with(["L"]).map(letter => "{letter}"))
+  all_chars_with(["P", "S"]).filter(char => not letters.has(unicode.nfkc("{char}"))) + ['ʻ', 'ʼ']
+}
+
+fn row_of(name: Str) -> Text {
+  "{quoted(name.replace("\"", "\"\""))},1970-01-01T00:00Z,1970-01-01T01:00Z,0"
+}
+
+test "nothing but a letter or a digit makes a name" {
+  others = all_chars_with(["M", "Z", "Cc", "Cf", "Default_Ignorable_Code_Point"])
+  accepted = (all_punctuation() + others + ['\u{e000}']).filter(char => {
+    ["{char}", "({char} {char})"].any(name => not refusal(row_of(name)).starts_with("2 pilot "))
+  })
+
+  expect accepted.first_items(9) == []
+}
+
+test "one letter or digit makes a name, in any script or form" (seed: u64) {
+  var rng = random.new(seed)
+  for name in [char_with("Lu", edit rng), char_with("Nd", edit rng), "李", "ע", "Ⓐ", "②", "Ⅳ"] {
+    expect refusal(row_of(name)) == "accepted"
+    expect refusal(row_of("\"{filler(edit rng)}{name}.")) == "accepted"
+  }
+}
+
 test "a record's line is the one that it begins on, after blank lines and cells of several" {
   times = "1970-01-01T00:00Z,1970-01-01T01:00Z,0"
   lines = [
