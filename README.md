@@ -111,15 +111,16 @@ start on time, 1 if nobody can, and 2 or 3 as above.
   and Lina, make one.
 - A last line with no line ending is read, so a file that's cut inside its last number can't be
   detected. A journey home of 120 that's cut to 12 goes unnoticed.
-- Write every cell out. A file with a bare ditto mark (`"`) is refused, and so is a quoted cell of
-  several lines that begins with a comma or a line ending. But a ditto mark with a space after it
-  looks like the start of a remark, and can hide the records up to the next one.
+- Write every cell out. A `pilot` with no letter or digit, such as `-` or a ditto mark, is refused.
+  So is a file with a bare ditto mark (`"`) in any column, or a quoted cell of several lines that
+  begins with a comma or a line ending. But a ditto mark with a space after it looks like the start
+  of a remark, and can hide the records up to the next one.
 
 ## What's proved
 These hold for any jobs and any options, whenever there's a verdict. The proofs begin at a roster
 that has been read, and stop at its finished comparison or starts, before those are put into words.
 They only know the jobs in that roster. So work counts as rest if it's missing from the file, is
-hidden by stray quotes, or has another spelling or a ditto mark in place of the pilot's name.
+hidden by stray quotes, or has another spelling or other text in place of the pilot's name.
 
 Of the rolling check's verdict:
 - A roster passes if every 24 hours keep the rules, starting at any minute, and otherwise it fails.

@@ -8,10 +8,14 @@ pub type Key = distinct Text where not it.is_empty()
 // `shown` is the name as it was typed, with one plain space for each run of spaces.
 pub data Name { shown: Text, key: Key }
 
-// Returns none if the text has nothing to see.
+// Returns none if the text has no letter or digit.
 pub fn Name.read(typed: Str) -> Name? {
+  if not typed.chars.any(is_letter_or_digit) { return none }
   Name { shown: unicode.words(typed).join(" "), key: try key_of(typed) }
 }
+
+// Whether the text has nothing to see.
+pub fn is_blank(typed: Str) -> Bool { typed.chars.all(is_unseen) }
 
 fn key_of(typed: Str) -> Key? {
   var plain = ""
@@ -25,6 +29,25 @@ fn key_of(typed: Str) -> Key? {
 
 fn is_unseen(char: Char) -> Bool {
   char.is_space() or unicode.is_default_ignorable(char) or unicode.category(char) is :control
+}
+
+// In any form, such as ② for 2.
+fn is_letter_or_digit(char: Char) -> Bool {
+  if is_unseen(char) or is_punctuation(char) { return false }
+  unicode.nfkc("{char}").chars.any(part => unicode.is_letter(part) or unicode.is_digit(part))
+}
+
+// Symbols count as punctuation, and so do two apostrophes that Unicode files as letters.
+fn is_punctuation(char: Char) -> Bool {
+  char is 'ʻ' | 'ʼ' or (unicode.is_punctuation_or_symbol(char) and not is_letter_form(char))
+}
+
+// Unicode files some forms of a letter as symbols, such as Ⓐ, or the radical that a PDF gives for
+// 山.
+fn is_letter_form(char: Char) -> Bool {
+  unicode.category(char) is :other_symbol
+    and unicode.nfkc("{char}").char_list() is [plain]
+    and unicode.is_letter(plain)
 }
 
 // Keyboards and word processors have their own apostrophes and hyphens.

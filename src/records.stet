@@ -18,6 +18,7 @@ pub table Problem | message: Str {
   missing_column  | "is missing from the header"
   repeated_column | "is in the header more than once"
   blank           | "can't be blank"
+  no_letter       | "must have a letter or a digit"
   not_a_time      | "must be a time with its offset, such as 2027-01-08T06:30+01:00"
   has_seconds     | "must be on a whole minute"
   out_of_range    | "must stay within the years 1 to 9998"
@@ -120,7 +121,10 @@ fn read_cell<T: Owned>(
   }
 }
 
-fn parse_name(cell: Str) -> Name { Name.read(cell) else fail Problem.blank }
+fn parse_name(cell: Str) -> Name {
+  if names.is_blank(cell) { fail Problem.blank }
+  Name.read(cell) else fail Problem.no_letter
+}
 
 // The offset is required, because a night on which the clocks change can't be measured without it.
 pub fn parse_time(cell: Str) -> WrittenTime {
