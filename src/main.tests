@@ -417,6 +417,25 @@ test "a mark in place of the pilot stops either report" with scenarios {
   })
 }
 
+test "a job that two pilots share stops either report" with scenarios {
+  with_tool(() => {
+    for pilots in ["Ann/Bo", "Ann & Bo", "Ann+Bo", "Ann\u{ff0f}Bo", "Ann＆Bo", "Ann＋Bo"] {
+      for options in ["", job_at_ten] {
+        expect run_command(options, input: sixteen_hours("Ann", pilots))
+          == refused("line 3: pilot can't hold /, & or +: each pilot needs a record of their own")
+      }
+    }
+  })
+}
+
+test "a name with a comma is one pilot's" with scenarios {
+  with_tool(() => {
+    report = run_command("--all", input: sixteen_hours("\"Lee, Ann\"", "\"Lee, Ann\"")).stdout
+    expect report.starts_with("Lee, Ann: fails the daily check, fails the rolling check\n")
+    expect report.ends_with("1 roster: 0 judged differently, 1 failing both, 0 passing both\n")
+  })
+}
+
 test "a remark may have several lines, or begin with a comma" with scenarios {
   input = "pilot,remark,start,end,journey_home\n"
     + "Ann,\"Fog,\nwaited\",2027-01-04T00:00Z,2027-01-04T08:00Z,0\n"
