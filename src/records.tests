@@ -126,6 +126,10 @@ fn all_punctuation() -> List<Char> {
   all_chars_with(["P", "S"]).filter(char => not letters.has(unicode.nfkc("{char}"))) + ['ʻ', 'ʼ']
 }
 
+fn joins_pilots(char: Char) -> Bool {
+  unicode.nfkc("{char}").chars.any(part => part is '/' | '&' | '+')
+}
+
 fn row_of(name: Str) -> Text {
   "{quoted(name.replace("\"", "\"\""))},1970-01-01T00:00Z,1970-01-01T01:00Z,0"
 }
@@ -145,6 +149,16 @@ test "one letter or digit makes a name, in any script or form" (seed: u64) {
     expect refusal(row_of(name)) == "accepted"
     expect refusal(row_of("\"{filler(edit rng)}{name}.")) == "accepted"
   }
+}
+
+test "a name is refused just if a mark in it is some form of /, & or +" {
+  (before, after) = each(("Ann", "Bo"), ("", "Ann"), ("Ann ", ""), ("1", "2"))
+  misjudged = all_punctuation().filter(char => {
+    expected = if joins_pilots(char) { "2 pilot shared_job" } else { "accepted" }
+    refusal(row_of("{before}{char}{after}")) != expected
+  })
+
+  expect misjudged == []
 }
 
 test "a record's line is the one that it begins on, after blank lines and cells of several" {
