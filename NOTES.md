@@ -24,7 +24,7 @@
 12. Shifting the records and TIME together shifts every start by as much.
 13. Every breach that's shown with `--from` is one that `--all` shows without it, line for line, and
     none that ends after TIME is lost.
-14. Neither report is printed if a job's `pilot` has no letter or digit.
+14. Neither report is printed if a job's `pilot` has no letter or digit, or holds `/`, `&` or `+`.
 
 ## Other rules
 - A roster is all of one pilot's records. Names are one pilot if they differ only in case, spacing,
@@ -33,6 +33,7 @@
 - A letter or a decimal digit may be in any script, and in any form, such as `Ⓐ` or `②`, but an
   invisible one doesn't count. `ʻ` and `ʼ` (U+02BB, U+02BC) are punctuation. A sign for several
   letters, such as `™` or `№`, is a symbol.
+- `/`, `&` and `+` are refused in any form: full width, small, raised, or in a sign such as `℅`.
 - The comparison lists rosters in the order in which their pilots first appear.
 - A roster is judged as a whole, or with `--from`, by all that remains. One that fails both checks
   in January is only listed with `--all`, or with a `--from` that leaves January out, even if it has

@@ -109,6 +109,9 @@ start on time, 1 if nobody can, and 2 or 3 as above.
 - Where spellings may vary, use a pilot number as the `pilot`. Åse and Ase, or Ann Lee and Lee Ann,
   make two rosters, and each may pass where the whole would fail. Two pilots of one name, or Li Na
   and Lina, make one.
+- Each pilot on a job needs a record of their own, so a `pilot` that holds `/`, `&` or `+`, in any
+  width, is refused. A real name with those marks has to be written without them. `Lee, Ann` is one
+  name, and other text, such as `Ann and Bo` or `TBD`, is taken for one pilot too.
 - A last line with no line ending is read, so a file that's cut inside its last number can't be
   detected. A journey home of 120 that's cut to 12 goes unnoticed.
 - Write every cell out. A `pilot` with no letter or digit, such as `-` or a ditto mark, is refused.

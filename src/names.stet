@@ -17,6 +17,11 @@ pub fn Name.read(typed: Str) -> Name? {
 // Whether the text has nothing to see.
 pub fn is_blank(typed: Str) -> Bool { typed.chars.all(is_unseen) }
 
+// Whether the text may name several pilots. NFKC brings the marks of other widths to these.
+pub fn is_shared(typed: Str) -> Bool {
+  unicode.nfkc(typed).bytes.any(byte => byte is '/' | '&' | '+')
+}
+
 fn key_of(typed: Str) -> Key? {
   var plain = ""
   for char in typed.chars {

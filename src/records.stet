@@ -19,6 +19,7 @@ pub table Problem | message: Str {
   repeated_column | "is in the header more than once"
   blank           | "can't be blank"
   no_letter       | "must have a letter or a digit"
+  shared_job      | "can't hold /, & or +: each pilot needs a record of their own"
   not_a_time      | "must be a time with its offset, such as 2027-01-08T06:30+01:00"
   has_seconds     | "must be on a whole minute"
   out_of_range    | "must stay within the years 1 to 9998"
@@ -123,6 +124,7 @@ fn read_cell<T: Owned>(
 
 fn parse_name(cell: Str) -> Name {
   if names.is_blank(cell) { fail Problem.blank }
+  if names.is_shared(cell) { fail Problem.shared_job }
   Name.read(cell) else fail Problem.no_letter
 }
 
