@@ -62,15 +62,29 @@ fn filler(edit rng: random.Rng) -> Text {
   text
 }
 
+// Every punctuation mark and symbol that a name may hold.
+const name_marks: List<Char> = all_punctuation().filter(char => not joins_pilots(char))
+
+// Half are hyphens and apostrophes, which would be lost among the thousands of symbols.
+fn any_mark(edit rng: random.Rng) -> Text {
+  match rng.below(4) {
+    0 => char_with("Pd", edit rng)
+    1 => "{"'’‘ʼ`´＇".char_list()[rng.below(7)]}"
+    else => "{name_marks[rng.below(name_marks.size)]}"
+  }
+}
+
 // The same name, as another person or another keyboard might give it.
 fn retyped(name: Str, edit rng: random.Rng) -> Text {
   composed = if rng.chance(0.5) { unicode.nfd(name) } else { unicode.nfc(name) }
+  has_number = name.bytes.any(byte => byte.is_digit())
   var text = filler(edit rng)
   for char in composed.chars {
+    if not has_number and rng.chance(0.2) { text.add(any_mark(edit rng)) }
     text.add(match char {
       ' ' => ""
-      '-' => char_with("Pd", edit rng)
-      '\'' => "{"'’‘ʼ`´＇".char_list()[rng.below(7)]}"
+      '-' if has_number => any_mark(edit rng)
+      '-' | '\'' | '.' => if rng.chance(0.3) { "" } else { any_mark(edit rng) }
       'A'..='Z' if rng.chance(0.1) => "{Char.of(u32(Int(char) + 0xfee0)) else panic("full width")}"
       else => "{char}"
     })
@@ -83,7 +97,8 @@ fn retyped(name: Str, edit rng: random.Rng) -> Text {
 
 // A cell that began with a line ending would be refused as a ditto mark, so that one gets a space.
 fn quoted(name: Str) -> Text {
-  if name.starts_with("\n") or name.starts_with("\r\n") { "\" {name}\"" } else { "\"{name}\"" }
+  cell = name.replace("\"", "\"\"")
+  if cell.starts_with("\n") or cell.starts_with("\r\n") { "\" {cell}\"" } else { "\"{cell}\"" }
 }
 
 test "each pilot gets one roster, of all their records and nobody else's" (seed: u64) {
@@ -122,17 +137,18 @@ fn all_chars_with(properties: [Str]) -> List<Char> {
 
 // Unicode's punctuation and symbols, without those that are a letter in another form, such as Ⓐ.
 fn all_punctuation() -> List<Char> {
-  letters = Set.of(all_chars_with(["L"]).map(letter => "{letter}"))
-  all_chars_with(["P", "S"]).filter(char => not letters.has(unicode.nfkc("{char}"))) + ['ʻ', 'ʼ']
+  marks = all_chars_with(["P", "S"]).filter(char => {
+    not (unicode.nfkc("{char}").char_list() is [plain] and unicode.is_letter(plain))
+  })
+
+  marks + ['ʻ', 'ʼ']
 }
 
 fn joins_pilots(char: Char) -> Bool {
   unicode.nfkc("{char}").chars.any(part => part is '/' | '&' | '+')
 }
 
-fn row_of(name: Str) -> Text {
-  "{quoted(name.replace("\"", "\"\""))},1970-01-01T00:00Z,1970-01-01T01:00Z,0"
-}
+fn row_of(name: Str) -> Text { "{quoted(name)},1970-01-01T00:00Z,1970-01-01T01:00Z,0" }
 
 test "nothing but a letter or a digit makes a name" {
   others = all_chars_with(["M", "Z", "Cc", "Cf", "Default_Ignorable_Code_Point"])
@@ -159,6 +175,56 @@ test "a name is refused just if a mark in it is some form of /, & or +" {
   })
 
   expect misjudged == []
+}
+
+fn count_pilots(spellings: [Text]) -> Int {
+  rows = spellings.map(name => row_of(name))
+  read_rows(rows.map(row => row[..])).size
+}
+
+test "no mark makes a difference to a name, unless it's between digits" {
+  (before, after) = each(
+    ("O", "Neil"),
+    ("", "Ann"),
+    ("Ann", ""),
+    ("A", "\u{30a}se"),
+    ("山", "田"),
+    ("", "7"),
+    ("7", ""),
+    ("A", "7"),
+    ("7", "A"),
+    ("1A", "2"),
+  )
+  spellings = name_marks.map(mark => "{before}{mark}{after}")
+  expect count_pilots(spellings + ["{before}{after}"]) == 1
+}
+
+test "between digits, spaces aside, each mark counts as a hyphen" {
+  (before, after) = each(("1", "12"), ("Pilot 1 ", " \u{200b}2"), ("١", "٢"), ("①", "２"))
+  once = name_marks.map(mark => "{before}{mark}{after}")
+  twice = name_marks.map(mark => "{before}{mark} .{after}")
+  expect count_pilots(once) == 1
+  expect count_pilots(twice) == 1
+  expect count_pilots([once[0], twice[0], "{before}{after}"]) == 3
+}
+
+test "a letter or a symbol is the same in any of its forms" {
+  (first, second) = each(
+    ("Ann", "Ⓐnn"),
+    ("山田", "\u{2f2d}\u{2f65}"),
+    ("Gal·la", "Ga\u{140}la"),
+    ("Ann≠", "Ann=\u{338}"),
+    ("Ann #", "Ann #\u{fe0f}\u{20e3}"),
+  )
+  expect count_pilots([first, second]) == 1
+}
+
+test "a pilot's name is shown with the punctuation of their earliest job" {
+  rosters = read_rows([
+    "Anne Li,1970-01-01T08:00Z,1970-01-01T16:00Z,0",
+    "Anne-Li*,1970-01-01T00:00Z,1970-01-01T08:00Z,0",
+  ])
+  expect rosters.map(roster => roster.pilot) == ["Anne-Li*"]
 }
 
 test "a record's line is the one that it begins on, after blank lines and cells of several" {
