@@ -25,11 +25,14 @@
 13. Every breach that's shown with `--from` is one that `--all` shows without it, line for line, and
     none that ends after TIME is lost.
 14. Neither report is printed if a job's `pilot` has no letter or digit, or holds `/`, `&` or `+`.
+15. Punctuation or symbols in a name, unless between digits, never split a pilot's roster.
 
 ## Other rules
 - A roster is all of one pilot's records. Names are one pilot if they differ only in case, spacing,
-  invisible characters, the kind of apostrophe or hyphen, or a letter's form, such as full width.
-  I, i, İ and ı are one letter. Otherwise accents count.
+  invisible characters, punctuation, symbols, or a letter's form, such as full width. I, i, İ and ı
+  are one letter. Otherwise accents count.
+- Between two digits, spaces aside, each punctuation mark or symbol counts as a hyphen. So `1.2` is
+  `1-2`, but `12` and `1--2` are two other pilots.
 - A letter or a decimal digit may be in any script, and in any form, such as `Ⓐ` or `②`, but an
   invisible one doesn't count. `ʻ` and `ʼ` (U+02BB, U+02BC) are punctuation. A sign for several
   letters, such as `™` or `№`, is a symbol.

@@ -106,9 +106,11 @@ start on time, 1 if nobody can, and 2 or 3 as above.
   offered starts like anyone else, and may come first for having been home longest.
 - The records give offsets and no time zone, so the day on which the clocks change is judged as 24
   hours, not 23 or 25.
-- Where spellings may vary, use a pilot number as the `pilot`. Åse and Ase, or Ann Lee and Lee Ann,
-  make two rosters, and each may pass where the whole would fail. Two pilots of one name, or Li Na
-  and Lina, make one.
+- Case, spaces, punctuation and symbols make no difference to a name, except that between two digits
+  each mark counts as a hyphen, so `1-12` and `11-2` are two pilots. Åse and Ase, or Ann Lee and Lee
+  Ann, make two rosters, and each may pass where the whole would fail. So do `007` and `7`, and
+  lookalike letters from two keyboards, as in Ștefan and Ştefan. Two pilots of one name, or Li Na
+  and Lina, make one. Where spellings may vary, use a pilot number with no zeros in front.
 - Each pilot on a job needs a record of their own, so a `pilot` that holds `/`, `&` or `+`, in any
   width, is refused. A real name with those marks has to be written without them. `Lee, Ann` is one
   name, and other text, such as `Ann and Bo` or `TBD`, is taken for one pilot too.

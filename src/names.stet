@@ -10,7 +10,6 @@ pub data Name { shown: Text, key: Key }
 
 // Returns none if the text has no letter or digit.
 pub fn Name.read(typed: Str) -> Name? {
-  if not typed.chars.any(is_letter_or_digit) { return none }
   Name { shown: unicode.words(typed).join(" "), key: try key_of(typed) }
 }
 
@@ -23,23 +22,44 @@ pub fn is_shared(typed: Str) -> Bool {
 }
 
 fn key_of(typed: Str) -> Key? {
-  var plain = ""
+  // Each mark becomes a hyphen first, or NFKC would turn ™ into letters and ´ into an accent.
+  var seen = ""
   for char in typed.chars {
-    if not is_unseen(char) { plain.push_char(plain_form(char)) }
+    if not is_unseen(char) {
+      seen.push_char(if is_punctuation(char) { '-' } else { char })
+    }
   }
 
+  plain = without_punctuation(unicode.nfkc(seen))
+  if not plain.chars.any(char => unicode.is_letter(char) or unicode.is_digit(char)) { return none }
+
   // Turkish pairs I with ı and İ with i, and other languages I with i, so all four are one letter.
-  Key.of(unicode.name_key(unicode.nfkc(plain)).replace("i\u{307}", "i").replace("ı", "i"))
+  Key.of(unicode.name_key(plain).replace("i\u{307}", "i").replace("ı", "i"))
+}
+
+// Between two digits, each mark leaves a hyphen, so that 1-12 isn't 11-2.
+fn without_punctuation(name: Str) -> Text {
+  var kept = "", marks = 0, follows_digit = false
+  for char in name.chars {
+    // The stroke of ≠ and the frame of a keycap emoji are parts of the mark before them.
+    if marks > 0 and char is '\u{338}' | '\u{20e3}' { continue }
+    if is_punctuation(char) {
+      marks += 1
+      continue
+    }
+
+    is_digit = unicode.is_digit(char)
+    if follows_digit and is_digit { kept.add("-".repeat(marks)) }
+    kept.push_char(char)
+    marks = 0
+    follows_digit = is_digit
+  }
+
+  kept
 }
 
 fn is_unseen(char: Char) -> Bool {
   char.is_space() or unicode.is_default_ignorable(char) or unicode.category(char) is :control
-}
-
-// In any form, such as ② for 2.
-fn is_letter_or_digit(char: Char) -> Bool {
-  if is_unseen(char) or is_punctuation(char) { return false }
-  unicode.nfkc("{char}").chars.any(part => unicode.is_letter(part) or unicode.is_digit(part))
 }
 
 // Symbols count as punctuation, and so do two apostrophes that Unicode files as letters.
@@ -53,13 +73,4 @@ fn is_letter_form(char: Char) -> Bool {
   unicode.category(char) is :other_symbol
     and unicode.nfkc("{char}").char_list() is [plain]
     and unicode.is_letter(plain)
-}
-
-// Keyboards and word processors have their own apostrophes and hyphens.
-fn plain_form(char: Char) -> Char {
-  match char {
-    '’' | '‘' | 'ʼ' | '`' | '´' => '\''
-    _ if unicode.category(char) is :dash_punctuation => '-'
-    else => char
-  }
 }
