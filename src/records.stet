@@ -47,9 +47,9 @@ pub fn read_rosters(text: Str) -> List<Roster> {
   var reader = csv.reader(text, ',')
   headings = read_header(edit reader)
 
-  var by_pilot = Map<names.Key, List<Record>>()
+  var by_pilot = Map<names.Key, List<Record>>(), spellings = Map<Text, Name>()
   while next_row(edit reader) {
-    (key, record) = read_record(reader, headings)
+    (key, record) = read_record(reader, headings, edit spellings)
     by_pilot.get_or_insert(key, []).push(record)
   }
 
@@ -97,12 +97,20 @@ fn roster_of(records: [Record]) -> Roster {
   Roster { pilot: earliest.pilot, jobs: records.map(record => record.job) }
 }
 
-fn read_record(reader: csv.Reader, headings: [Text]) -> (names.Key, Record) {
+// `spellings` keeps each name that has been read, since reading one is the slowest part of a row.
+fn read_record(
+  reader: csv.Reader,
+  headings: [Text],
+  edit spellings: Map<Text, Name>,
+) -> (names.Key, Record) {
   if reader.row.size != headings.size {
     fail csv.ParseError { line: reader.line, kind: :wrong_cell_count }
   }
 
-  pilot = read_cell(reader, headings, "pilot", parse_name)
+  pilot = read_cell(reader, headings, "pilot", cell => {
+    spellings.get_or_insert_by(cell, () => parse_name(cell))
+  })
+
   start = read_cell(reader, headings, "start", parse_time)
   off_ship = read_cell(reader, headings, "end", cell => parse_end(cell, start.minute))
   home = read_cell(reader, headings, "journey_home", cell => parse_arrival(cell, off_ship))
