@@ -16,6 +16,8 @@ const sample: Str = embed "../test/jobs.csv"
 const sample_report: Str = embed "../test/jobs.out"
 const header = "pilot,start,end,journey_home\n"
 const new_job_options = "--job-at 2027-01-05T08:00+01:00 --job-minutes 240 --job-home 45"
+const no_records = "line 1: there are no records after the header"
+const from_too_late = "--from is more than 24 hours after the last time that anyone gets home"
 
 fn with_tool(scene: fn()) {
   scenarios.run(main, autostart: false, files: [("jobs.csv", sample)], scene)
@@ -49,7 +51,6 @@ test "each option changes its own rule" with scenarios {
 
 test "the exit code is the rolling check's verdict, even if the checks agree" with scenarios {
   with_tool(() => {
-    expect run_command("", input: header).exit_code == 0
     expect run_command("", input: header + "A,2027-01-04T00:00Z,2027-01-04T14:00Z,0").exit_code == 0
     expect run_command("", input: header + "A,2027-01-04T00:00Z,2027-01-04T14:01Z,0").exit_code == 1
   })
@@ -1010,13 +1011,39 @@ test "a pilot who's still short of rest after --from doesn't pass the rolling ch
 }
 
 test "--from may be the first minute of the calendar, or the last" with scenarios {
+  last_job = header + "Ann,9998-12-30T00:00Z,9998-12-30T23:59Z,0\n"
   with_tool(() => {
     expect run_command("jobs.csv --from 0001-01-01T00:00Z")
       == CommandResult { exit_code: 1, stdout: sample_report }
-    expect run_command("jobs.csv --from 9998-12-31T23:59Z") == CommandResult {
+    expect run_command("jobs.csv --from 9998-12-31T23:59Z") == refused(from_too_late)
+    expect run_command("--from 9998-12-31T23:59Z", input: last_job) == CommandResult {
       exit_code: 0,
-      stdout: "5 rosters: 0 judged differently, 0 failing both, 5 passing both\n",
+      stdout: "1 roster: 0 judged differently, 0 failing both, 1 passing both\n",
     }
+  })
+}
+
+test "--from may be 24 hours after anyone last gets home, and no later" with scenarios {
+  input = header
+    + "Ann,2027-01-04T00:00Z,2027-01-04T16:00Z,45\n"
+    + "Bo,2027-01-02T08:00Z,2027-01-02T12:00Z,30\n"
+  with_tool(() => {
+    expect run_command("--from 2072-01-01T00:00Z", input: sixteen_hours("Ann", "Ann"))
+      == refused(from_too_late)
+    expect run_command("--from 2027-01-05T17:46+01:00", input: input) == refused(from_too_late)
+    expect run_command("--from 2027-01-05T17:45+01:00", input: input) == CommandResult {
+      exit_code: 0,
+      stdout: "2 rosters: 0 judged differently, 0 failing both, 2 passing both\n",
+    }
+  })
+}
+
+test "a header with no records is refused" with scenarios {
+  options = each("", "--all", "--from 2027-01-01T00:00Z")
+  with_tool(() => {
+    expect run_command(options, input: header) == refused(no_records)
+    expect run_command(options, input: "\n\n{header}\n")
+      == refused("line 3: there are no records after the header")
   })
 }
 
