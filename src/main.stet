@@ -121,7 +121,18 @@ fn run(options: Options) -> Bool {
   }
 }
 
+// Whether the time is no more than 24 hours after someone gets home.
+spec fn is_within_reach(time: Int, rosters: [Roster]) -> Bool {
+  any roster in rosters {
+    any job in roster.jobs { time <= job.home + 24 * 60 }
+  }
+}
+
 fn compare(rosters: [Roster], rules: Rules, from: Minute?, lists_all: Bool) -> Bool {
+  // A comparison that had no work to judge would look like a clean one.
+  proved require not rosters.is_empty()
+  proved require if from is some(time) { is_within_reach(time, rosters) }
+
   comparisons = rosters.map(roster => Comparison.of(roster, rules, from))
   io.with_stdout(print => report.write(comparisons, rules, lists_all, piece => print(piece)))
   comparisons.all(roster => roster.passes_rolling())

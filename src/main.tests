@@ -274,6 +274,7 @@ test "lists just the rosters that the two models judge differently" (
     if not passes_rolling { exit_code = 1 }
   }
 
+  if anns.is_empty() and bos.is_empty() { exit_code = 2 }
   with_tool(() => {
     outcome = run_command("", input: input)
     headings = outcome.stdout.lines().filter(line => line.ends_with("the rolling check"))
@@ -332,15 +333,18 @@ fn expect_models_report(
   rosters = expected_rosters(rows)
   stdout = expected_report(rosters, rules, lists_all, from?.minute else Int.min_value())
   all_pass = stdout.contains(" 0 judged differently, 0 failing both")
+  expected = match rows.map(((_, job)) => job.home).max() {
+    none => refused(no_records)
+    some(last_home) if from is some(time) and time.minute - last_home > 1440 =>
+      refused(from_too_late)
+    else => CommandResult { exit_code: if all_pass { 0 } else { 1 }, stdout }
+  }
 
   input = header + rows.map(((writing, job)) => writing.row(job)).join("")
   options = rule_options(rules)
     + (if lists_all { " --all" } else { "" })
     + (if from is some(time) { " {from_option(time)}" } else { "" })
-  with_tool(() => {
-    expect run_command(options, input: input)
-      == CommandResult { exit_code: if all_pass { 0 } else { 1 }, stdout }
-  })
+  with_tool(() => { expect run_command(options, input: input) == expected })
 }
 
 // Where in the calendar a generated roster lies.
@@ -377,6 +381,19 @@ test "from any time, mixed records get the model's report" (
   // Half a day is added so that the time is often after the last job.
   from = WrittenTime { minute: era.minute + (from_hour + 12) * 60 + nudge, utc_offset }
   expect_models_report(rows, rules_of(limits), lists_all, from)
+}
+
+test "a day after any job's journey home, --from gets the model's report or refusal" (
+  drawn: List<(Writing, DrawnJob)>,
+  chosen: u8,
+  nudge: Nudge,
+  utc_offset: UtcOffset,
+) with scenarios {
+  if drawn.is_empty() { return }
+  jobs = jobs_of(drawn.map(row => row.1))
+  rows = List.filled_by(drawn.size, at => (drawn[at].0, jobs[at]))
+  from = WrittenTime { minute: jobs[Int(chosen) % jobs.size].home + 1440 + nudge, utc_offset }
+  expect_models_report(rows, usual, lists_all: true, from)
 }
 
 test "a month of mixed records gets the model's report" (seed: u64) with scenarios {
