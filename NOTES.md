@@ -26,6 +26,8 @@
     none that ends after TIME is lost.
 14. Neither report is printed if a job's `pilot` has no letter or digit, or holds `/`, `&` or `+`.
 15. Punctuation or symbols in a name, unless between digits, never split a pilot's roster.
+16. No comparison is printed if there are no records, or if `--from`'s TIME is more than 24 hours
+    after the last time that anyone gets home.
 
 ## Other rules
 - A roster is all of one pilot's records. Names are one pilot if they differ only in case, spacing,

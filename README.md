@@ -42,7 +42,8 @@ And `tmp/main test/jobs.csv` begins:
 The defaults follow the usual rule for seafarers.
 
 It exits with 0 if every roster passes the rolling check, 1 if any fails it, 2 for bad input or a
-missing main.foreign, and 3 if it couldn't finish. NOTES.md has the finer rules.
+missing main.foreign, and 3 if it couldn't finish. A header with no records is bad input, except for
+a new job. NOTES.md has the finer rules.
 
 ## Reporting from a given time
 `--from TIME` leaves out each breach and calendar day that ends at or before TIME, which is written
@@ -69,7 +70,9 @@ But `tmp/main jobs.csv --from 2027-02-01T00:00+01:00` prints:
 There's one exception. If a pilot has no breach after TIME, but is still short of rest in 24 hours
 that end after it, their last breach is shown and they fail.
 
-`--from` works with `--all` and the rule options, but not with those for a new job.
+`--from` works with `--all` and the rule options, but not with those for a new job. It's refused if
+TIME is more than 24 hours after the last time that anyone gets home, since that leaves no work to
+judge.
 
 ## Who can take the next ship
 `--job-at TIME --job-minutes N --job-home N` describes a new job, and gives this report in place of

@@ -95,6 +95,9 @@ fn run(options: Options) -> Bool {
   claim if Comparison.of failed _ { fails and io.with_stdout never called }
   claim if Availability.of failed _ { fails and io.with_stdout never called }
 
+  // Nor is there if a record is refused.
+  claim if records.read_rosters failed _ { fails and io.with_stdout never called }
+
   Options { min_rest, min_unbroken, max_pieces, min_gap, .. } = options
   rules = Rules { min_rest, min_unbroken, max_pieces, min_gap }
   from = options.from_minute()
@@ -105,7 +108,11 @@ fn run(options: Options) -> Bool {
   }
 
   text = input.utf8() else fail Failure.bad_input("the records aren't in UTF-8")
-  rosters = records.read_rosters(text) catch e { fail Failure.bad_input("{e}") }
+  rosters = records.read_rosters(text, needs_records: new_job is none) catch e {
+    fail Failure.bad_input("{e}")
+  }
+
+  if from is some(time) { refuse_if_too_late(time, rosters) }
   {
     if new_job is some(job) {
       offer(job, rosters, rules, options.why)
@@ -118,6 +125,14 @@ fn run(options: Options) -> Bool {
       WrongDay(_) => "the C module's daily check doesn't match the records"
       io.Error(e) => "the output is incomplete: {e.text()}"
     })
+  }
+}
+
+fn refuse_if_too_late(from: Minute, rosters: [Roster]) {
+  claim succeeds == is_within_reach(from, rosters)
+
+  if rosters.all(roster => roster.jobs.all(job => from - job.home > minutes_per_day)) {
+    fail Failure.bad_input("--from is more than 24 hours after the last time that anyone gets home")
   }
 }
 

@@ -41,11 +41,20 @@ pub DittoMark is Shown {
   }
 }
 
+pub data NoRecords { header_line: Size }
+
+pub NoRecords is Shown {
+  fn text(self) -> Text { "line {@header_line}: there are no records after the header" }
+}
+
 // Returns the rosters in the order in which their pilots first appear.
-pub fn read_rosters(text: Str) -> List<Roster> {
+pub fn read_rosters(text: Str, needs_records: Bool = false) -> List<Roster> {
+  claim if succeeds and needs_records { not result.is_empty() }
+
   // A named_reader would refuse two columns of one name, even if both are to be ignored.
   var reader = csv.reader(text, ',')
   headings = read_header(edit reader)
+  header_line = reader.line
 
   var by_pilot = Map<names.Key, List<Record>>(), spellings = Map<Text, Name>()
   while next_row(edit reader) {
@@ -53,6 +62,7 @@ pub fn read_rosters(text: Str) -> List<Roster> {
     by_pilot.get_or_insert(key, []).push(record)
   }
 
+  if needs_records and by_pilot.is_empty() { fail NoRecords { header_line } }
   by_pilot.map((_, records) => roster_of(records))
 }
 

@@ -328,6 +328,7 @@ fn refused_line(text: Str) -> Int? {
     return match e {
       BadRecord(bad) => bad.line
       DittoMark(bad) => bad.line
+      NoRecords(bad) => bad.header_line
       csv.ParseError(bad) => bad.line
     }
   }
