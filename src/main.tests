@@ -443,9 +443,17 @@ test "bad input gets a message and no verdict" with scenarios {
       == refused("line 2: end must be after start")
     expect run_command("", input: header + "A,B")
       == refused("a row has a different number of cells than the header, on line 2")
-    expect run_command("", input: [0xff]) == refused("the records aren't in UTF-8")
+    expect run_command("", input: [0xff]) == refused("line 1: the records aren't in UTF-8")
     expect run_command("jobs.csv --min-rest 1441").exit_code == 2
     expect run_command("jobs.csv --max-pieces 0").exit_code == 2
+  })
+}
+
+test "a Latin-1 letter's line is named" with scenarios {
+  var input = copy sixteen_hours("Ann", "Bj?rn").bytes
+  input[input.find('?') else panic("it's in the name")] = 0xf8
+  with_tool(() => {
+    expect run_command("", input: input) == refused("line 3: the records aren't in UTF-8")
   })
 }
 
