@@ -457,6 +457,43 @@ test "a Latin-1 letter's line is named" with scenarios {
   })
 }
 
+table BadBytes | bytes: [u8] {
+  latin_1      | [0xf8]
+  no_lead      | [0x80]
+  cut_short    | [0xe2, 0x82]
+  overlong     | [0xc0, 0x8a]
+  surrogate    | [0xed, 0xa0, 0x80]
+}
+
+test "wherever bad bytes are, the first one's line is named" (
+  bad: BadBytes,
+  position: u16,
+  is_repeated: Bool,
+) with scenarios {
+  lines = [
+    "\u{feff}pilot,start,end,journey_home,note",
+    "",
+    "Åse,2027-01-04T00:00Z,2027-01-04T08:00Z,0,\"tåke,",
+    "så is\"",
+    "李,2027-01-04T08:00Z,2027-01-04T16:00Z,0,",
+  ]
+  bad_line = each(0..lines.size)
+  line_ending = each("\n", "\r\n")
+  var input = List<u8>()
+  for at, line in lines {
+    if at > 0 { input.extend(line_ending) }
+    start = line.first_bytes(Int(position) % (line.size + 1))
+    input.extend(start)
+    if at == bad_line or (is_repeated and at > bad_line) { input.extend(bad.bytes) }
+    input.extend(line[start.size..])
+  }
+
+  with_tool(() => {
+    expect run_command("", input: input)
+      == refused("line {bad_line + 1}: the records aren't in UTF-8")
+  })
+}
+
 test "two ditto marks don't hide the job between them" with scenarios {
   in_the_middle = "pilot,ship,start,end,journey_home\n"
     + "Ann,\",2027-01-04T00:00Z,2027-01-04T08:00Z,0\n"
