@@ -71,6 +71,8 @@
 - In any column, and in the header too, a quoted cell is refused as a ditto mark if it holds a line
   ending and begins with a comma or a line ending (LF or CRLF). The message names the line on which
   its row begins. A row that isn't valid CSV, as with just one ditto mark, is refused for that.
+- Records that aren't in UTF-8 are refused before any row is read. The message names the line that
+  the first bad byte is on, even if its row began earlier.
 - Each of the four columns has to be in the header just once, in any case. Others may share a name.
 - There's no verdict on anyone either if the C module crashes, or if its periods or a day that it
   fails don't match the records.

@@ -85,6 +85,12 @@ fn missing(option: Str) -> Failure {
   :bad_input("{option} is missing: a new job needs --job-at, --job-minutes and --job-home")
 }
 
+fn not_utf8(input: [u8]) -> Failure {
+  first_bad = input.find_invalid_utf8() else panic("the input isn't UTF-8")
+  line = input[..first_bad].count(byte => byte == '\n') + 1
+  :bad_input("line {line}: the records aren't in UTF-8")
+}
+
 // The ways that a run can end without a verdict. Each holds the message for the user.
 type Failure = bad_input(Text) | unfinished(Text)
 
@@ -107,7 +113,7 @@ fn run(options: Options) -> Bool {
     fail Failure.bad_input("{e}")
   }
 
-  text = input.utf8() else fail Failure.bad_input("the records aren't in UTF-8")
+  text = input.utf8() else fail not_utf8(input)
   rosters = records.read_rosters(text, needs_records: new_job is none) catch e {
     fail Failure.bad_input("{e}")
   }
