@@ -494,6 +494,13 @@ test "wherever bad bytes are, the first one's line is named" (
   })
 }
 
+test "a file with semicolons is told that it needs commas" with scenarios {
+  with_tool(() => {
+    expect run_command("", input: sixteen_hours("Ann", "Ann").replace(",", ";"))
+      == refused("line 1: cells need commas between them, not semicolons")
+  })
+}
+
 test "two ditto marks don't hide the job between them" with scenarios {
   in_the_middle = "pilot,ship,start,end,journey_home\n"
     + "Ann,\",2027-01-04T00:00Z,2027-01-04T08:00Z,0\n"
