@@ -299,6 +299,56 @@ test "a file is read if it has each needed column once, whatever else it has" (
   }
 }
 
+fn refusal_text(text: Str) -> Text {
+  _ = read_rosters(text) catch e { return "{e}" }
+  "accepted"
+}
+
+test "semicolons are blamed if they hide a column, and otherwise one that's gone is missing" (
+  others: List<Column>,
+  lost: Column,
+  blank_lines: Bool,
+  seed: u64,
+) {
+  var rng = random.new(seed)
+  var layout = (needed + others.filter(other => not needed.has(other))).filter(kept => kept != lost)
+  rng.shuffle(edit layout)
+  quoted_share = each(0.0, 0.5, 1.0)
+  headings = layout.map(column => {
+    heading = if rng.chance(0.5) { column.heading.upper_ascii() } else { " {column.heading}" }
+    if column is :note {
+      "{column.heading}"
+    } else if rng.chance(quoted_share) {
+      "\"{heading}\""
+    } else {
+      heading
+    }
+  })
+
+  (before, line) = if blank_lines { ("\u{feff}\n\n", 3) } else { ("", 1) }
+  expect refusal_text("{before}{headings.join(";")}\n")
+    == "line {line}: cells need commas between them, not semicolons"
+
+  // A semicolon in another heading is no fault.
+  expect refusal_text("{before}{headings.join(",")},from;to\n")
+    == if needed.has(lost) {
+      "line {line}: {lost.heading} is missing from the header"
+    } else {
+      "accepted"
+    }
+}
+
+test "one semicolon is blamed too, but not for other faults" {
+  semicolons = "line 1: cells need commas between them, not semicolons"
+  expect refusal_text("pilot,start;end,journey_home\n") == semicolons
+  expect refusal_text("\"pilot;start;end;journey_home\"\n") == semicolons
+  expect refusal_text("pilot,start,end,journey_home,start;end\n") == "accepted"
+  expect read_rosters("\"pilot\"s,start,end,journey_home,from;to\n") fails csv.ParseError {
+    line: 1,
+    kind: :text_after_quote,
+  }
+}
+
 test "a row with a cell too many or too few is refused" {
   row = "Ann,1970-01-01T00:00Z,1970-01-01T01:00Z{each("", ",1,30", ",0,")}"
   expect read_rows([row]) fails csv.ParseError { line: 2, kind: :wrong_cell_count }
