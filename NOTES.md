@@ -74,6 +74,8 @@
 - Records that aren't in UTF-8 are refused before any row is read. The message names the line that
   the first bad byte is on, even if its row began earlier.
 - Each of the four columns has to be in the header just once, in any case. Others may share a name.
+- If semicolons hide one of the four, quoted or not, the refusal says that cells need commas. A
+  semicolon in another heading is no fault.
 - There's no verdict on anyone either if the C module crashes, or if its periods or a day that it
   fails don't match the records.
 - In the last line of either report, no count has thousands commas.

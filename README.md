@@ -11,8 +11,9 @@ also say who can take a new job, and when.
 
 ## Running it
 `stet build` writes tmp/main, and the folder main.foreign that has to stay beside it. It needs a C
-compiler. The records are CSV, in a file or on standard input. Times need their offset from UTC,
-`journey_home` is in minutes, and other columns are ignored. test/jobs.csv begins:
+compiler. The records are CSV in UTF-8, with commas between cells, in a file or on standard input.
+Times need their offset from UTC, `journey_home` is in minutes, and other columns are ignored.
+test/jobs.csv begins:
 
     pilot,ship,start,end,journey_home
     Ann,Nordkap,2027-01-04T15:00+01:00,2027-01-04T22:30+01:00,30

@@ -41,6 +41,14 @@ pub DittoMark is Shown {
   }
 }
 
+pub data Semicolons { line: Size }
+
+pub Semicolons is Shown {
+  fn text(self) -> Text {
+    "line {@line}: cells need commas between them, not semicolons"
+  }
+}
+
 pub data NoRecords { header_line: Size }
 
 pub NoRecords is Shown {
@@ -53,7 +61,7 @@ pub fn read_rosters(text: Str, needs_records: Bool = false) -> List<Roster> {
 
   // A named_reader would refuse two columns of one name, even if both are to be ignored.
   var reader = csv.reader(text, ',')
-  headings = read_header(edit reader)
+  headings = read_header(edit reader, text)
   header_line = reader.line
 
   var by_pilot = Map<names.Key, List<Record>>(), spellings = Map<Text, Name>()
@@ -79,11 +87,18 @@ fn looks_like_ditto(cell: Str) -> Bool {
   cell.has('\n') and (cell[0] is ',' | '\n' or cell.starts_with("\r\n"))
 }
 
-fn read_header(edit reader: csv.Reader) -> List<Text> {
-  headings = if next_row(edit reader) {
-    reader.row.map(name => name.trim().lower_ascii())
-  } else {
-    []
+fn read_header(edit reader: csv.Reader, text: Str) -> List<Text> {
+  headings = read_headings(edit reader) catch csv.ParseError(invalid) {
+    // Quoted cells with semicolons between them aren't even valid CSV.
+    var by_semicolons = csv.reader(text, ';')
+    cells = read_headings(edit by_semicolons) catch _ { fail invalid }
+    if columns.any(column => cells.has(column)) { fail Semicolons { line: by_semicolons.line } }
+    fail invalid
+  }
+
+  parts = headings.flat_map(heading => heading.split(';').map(part => part.trim()))
+  if columns.any(column => parts.has(column) and not headings.has(column)) {
+    fail Semicolons { line: reader.line }
   }
 
   for column in columns {
@@ -98,6 +113,11 @@ fn read_header(edit reader: csv.Reader) -> List<Text> {
   }
 
   headings
+}
+
+fn read_headings(edit reader: csv.Reader) -> List<Text> {
+  if not next_row(edit reader) { return [] }
+  reader.row.map(name => name.trim().lower_ascii())
 }
 
 // The pilot's name is spelled as in their earliest job.

@@ -378,6 +378,7 @@ fn refused_line(text: Str) -> Int? {
     return match e {
       BadRecord(bad) => bad.line
       DittoMark(bad) => bad.line
+      Semicolons(bad) => bad.line
       NoRecords(bad) => bad.header_line
       csv.ParseError(bad) => bad.line
     }
