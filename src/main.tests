@@ -501,6 +501,19 @@ test "a file with semicolons is told that it needs commas" with scenarios {
   })
 }
 
+test "sixty seconds are refused, in the records and the options" with scenarios {
+  time = "2027-01-04T00:00:60Z"
+  with_tool(() => {
+    expect run_command("", input: header + "Ann,{time},2027-01-04T14:01Z,0\n")
+      == refused("line 2: start must be on a whole minute")
+    expect run_command("", input: header + "Ann,2027-01-03T23:00Z,{time},0\n")
+      == refused("line 2: end must be on a whole minute")
+    expect run_command("jobs.csv --from {time}") == refused("--from must be on a whole minute")
+    expect run_command("jobs.csv --job-at {time} --job-minutes 1 --job-home 0")
+      == refused("--job-at must be on a whole minute")
+  })
+}
+
 test "two ditto marks don't hide the job between them" with scenarios {
   in_the_middle = "pilot,ship,start,end,journey_home\n"
     + "Ann,\",2027-01-04T00:00Z,2027-01-04T08:00Z,0\n"
