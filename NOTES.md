@@ -67,7 +67,7 @@
 - An extra break is never a piece too many: the longest pieces, as many as are allowed, have to hold
   the required rest. "Too many pieces" is only reported if the total is enough.
 - One bad record stops the run, with no verdict on anyone. A blank journey home is bad, and not 0.
-  Times have to be whole minutes, in the years 1 to 9998.
+  Times have to be whole minutes, in the years 1 to 9998. Any seconds have to be zero, and not 60.
 - In any column, and in the header too, a quoted cell is refused as a ditto mark if it holds a line
   ending and begins with a comma or a line ending (LF or CRLF). The message names the line on which
   its row begins. A row that isn't valid CSV, as with just one ditto mark, is refused for that.

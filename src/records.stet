@@ -7,6 +7,8 @@ import ./names { Name }
 import ./spans { UtcOffset }
 
 const columns: [Str; 4] = ["pilot", "start", "end", "journey_home"]
+const after_date = ascii_set("Tt ")
+const in_clock = ascii_set("0123456789:")
 
 // The years 1 to 9998, so that a window around any record can be printed with a four-digit year.
 pub type RecordMinute = Int where -1_035_593_280 <= it < 4_222_846_080
@@ -175,9 +177,19 @@ pub fn parse_time(cell: Str) -> WrittenTime {
     fail Problem.has_seconds
   }
 
+  if has_leap_second(cell) { fail Problem.has_seconds }
+
   minute = RecordMinute.of(moment.ms() / 60_000) else fail Problem.out_of_range
   utc_offset = UtcOffset.of(offset_seconds / 60) else fail Problem.not_a_time
   WrittenTime { minute, utc_offset }
+}
+
+// The parser turns 60 seconds into the next minute, so only the text of a valid time shows them.
+// No hour or minute is 60.
+fn has_leap_second(time: Str) -> Bool {
+  date_end = time.bytes.find_in(after_date) else panic("an offset follows a time of day")
+  clock_end = time.bytes.skip(date_end + 1, in_clock)
+  time.bytes[..clock_end].ends_with("60")
 }
 
 fn parse_end(cell: Str, start: RecordMinute) -> RecordMinute {
