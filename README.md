@@ -117,7 +117,8 @@ start on time, 1 if nobody can, and 2 or 3 as above.
   and Lina, make one. Where spellings may vary, use a pilot number with no zeros in front.
 - Each pilot on a job needs a record of their own, so a `pilot` that holds `/`, `&` or `+`, in any
   width, is refused. A real name with those marks has to be written without them. `Lee, Ann` is one
-  name, and other text, such as `Ann and Bo` or `TBD`, is taken for one pilot too.
+  name, and other text, such as `Ann and Bo` or `TBD`, is taken for one pilot too. So are `Ann\Bo`,
+  and a ditto mark that Unicode files as a letter, such as `ʺ` (U+02BA) or `々`.
 - A last line with no line ending is read, so a file that's cut inside its last number can't be
   detected. A journey home of 120 that's cut to 12 goes unnoticed.
 - Write every cell out. A `pilot` with no letter or digit, such as `-` or a ditto mark, is refused.
@@ -170,6 +171,11 @@ Of the starts for a new job:
 - That breach's window ends after TIME. With the new job added, the window breaks a rule, and its
   total of duty is right. It may hold no minute of the new job.
 
+Of refusals:
+- No comparison is made without a roster, or if `--from` is more than 24 hours after the last time
+  that anyone gets home. No earlier `--from` is taken to be too late.
+- Neither report is printed once a record has been refused. Which ones are refused is only tested.
+
 ## What's checked on every run
 Nothing is proved about the C code, so two of its answers are compared with the records.
 
@@ -187,7 +193,8 @@ periods are never refused.
   that a real short day is never refused. So it's also only tested that another job never mends a
   short day, or changes a day that it has no minute in.
 - Reading the records and the options, which includes each job's clock and refusing ditto marks.
-  Telling which names are one pilot's, and choosing their spelling.
+  Refusing a `pilot` that has no letter or digit, or holds `/`, `&` or `+`. Telling which names are
+  one pilot's, and choosing their spelling. Names are tried with every punctuation mark and symbol.
 - That a breach is printed with the same lines with `--from` as without it.
 - That of two jobs that begin together, the earlier line gets their shared minutes.
 - The order of the pilots for a new job. That `--why` gives a reason for just those who can't start
