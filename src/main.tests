@@ -56,6 +56,87 @@ test "the exit code is the rolling check's verdict, even if the checks agree" wi
   })
 }
 
+test "a gap of 60 minutes is rest, and one of 59 isn't" with scenarios {
+  input = header
+    + "Ann,2027-03-01T16:00Z,2027-03-01T22:30Z,30\n"
+    + "Ann,2027-03-02T00:00Z,2027-03-02T07:00Z,0\n"
+    + "Bo,2027-03-01T16:00Z,2027-03-01T22:30Z,30\n"
+    + "Bo,2027-03-01T23:59Z,2027-03-02T06:59Z,0\n"
+  stdout = """
+    Ann: passes the daily check, passes the rolling check
+
+    Bo: passes the daily check, fails the rolling check
+      Window 2027-03-01 06:59 to 2027-03-02 06:59 (UTC+00:00)
+        Too little rest: 541 min, where 600 are required
+        line 4      420  2027-03-01 16:00 to 2027-03-01 23:00
+        line 5      420  2027-03-01 23:59 to 2027-03-02 06:59
+        all duty    840
+        rest 1      541  2027-03-01 06:59 to 2027-03-01 16:00
+        all rest    541  in 1 piece
+        short gaps   59
+
+    2 rosters: 1 judged differently, 0 failing both, 1 passing both
+
+    """
+  with_tool(() => {
+    expect run_command("--all", input: input) == CommandResult { exit_code: 1, stdout }
+  })
+}
+
+test "records that overlap or repeat give each minute once" with scenarios {
+  input = header
+    + "Cy,2027-03-02T01:00Z,2027-03-02T08:00Z,15\n"
+    + "Cy,2027-03-01T17:00Z,2027-03-01T22:00Z,0\n"
+    + "Cy,2027-03-01T17:00Z,2027-03-02T01:00Z,40\n"
+    + "Cy,2027-03-01T18:00Z,2027-03-01T19:00Z,0\n"
+    + "Cy,2027-03-02T01:00Z,2027-03-02T08:00Z,15\n"
+  stdout = """
+    Cy: passes the daily check, fails the rolling check
+      Window 2027-03-01 08:15 to 2027-03-02 08:15 (UTC+00:00)
+        Too little rest: 525 min, where 600 are required
+        line 3    300  2027-03-01 17:00 to 2027-03-01 22:00
+        line 4    220  2027-03-01 22:00 to 2027-03-02 01:40
+        line 2    395  2027-03-02 01:40 to 2027-03-02 08:15
+        all duty  915
+        rest 1    525  2027-03-01 08:15 to 2027-03-01 17:00
+        all rest  525  in 1 piece
+
+    1 roster: 1 judged differently, 0 failing both, 0 passing both
+
+    """
+  with_tool(() => {
+    expect run_command("", input: input) == CommandResult { exit_code: 1, stdout }
+  })
+}
+
+test "too many pieces can be a roster's only fault" with scenarios {
+  input = header
+    + "Di,2027-03-01T00:00-03:30,2027-03-01T03:00-03:30,0\n"
+    + "Di,2027-03-01T09:00-03:30,2027-03-01T12:00-03:30,0\n"
+    + "Di,2027-03-01T15:00-03:30,2027-03-01T18:00-03:30,0\n"
+    + "Di,2027-03-01T21:00-03:30,2027-03-01T23:30-03:30,30\n"
+  stdout = """
+    Di: passes the daily check, fails the rolling check
+      Window 2027-03-01 00:00 to 2027-03-02 00:00 (UTC-03:30)
+        Too many pieces: 540 min in the longest 2, where 600 are required
+        line 2    180  2027-03-01 00:00 to 2027-03-01 03:00
+        line 3    180  2027-03-01 09:00 to 2027-03-01 12:00
+        line 4    180  2027-03-01 15:00 to 2027-03-01 18:00
+        line 5    180  2027-03-01 21:00 to 2027-03-02 00:00
+        all duty  720
+        rest 1    360  2027-03-01 03:00 to 2027-03-01 09:00
+        rest 2    180  2027-03-01 12:00 to 2027-03-01 15:00
+        rest 3    180  2027-03-01 18:00 to 2027-03-01 21:00
+        all rest  720  in 3 pieces
+
+    1 roster: 1 judged differently, 0 failing both, 0 passing both
+
+    """
+  with_tool(() => {
+    expect run_command("", input: input) == CommandResult { exit_code: 1, stdout }
+  })
+}
+
 // Two jobs that make sixteen hours on end, with these cells for their pilots.
 fn sixteen_hours(first: Str, second: Str) -> Text {
   header
@@ -508,6 +589,8 @@ test "sixty seconds are refused, in the records and the options" with scenarios 
       == refused("line 2: start must be on a whole minute")
     expect run_command("", input: header + "Ann,2027-01-03T23:00Z,{time},0\n")
       == refused("line 2: end must be on a whole minute")
+    expect run_command("", input: header + "Ann,2027-03-01T00:00Z,2027-03-01T07:59:60Z,0\n")
+      == refused("line 2: end must be on a whole minute")
     expect run_command("jobs.csv --from {time}") == refused("--from must be on a whole minute")
     expect run_command("jobs.csv --job-at {time} --job-minutes 1 --job-home 0")
       == refused("--job-at must be on a whole minute")
@@ -837,6 +920,15 @@ test "with no records, nobody can start" with scenarios {
   })
 }
 
+test "with no records, --why has nobody to give a reason for" with scenarios {
+  stdout = "Job of 90 min and 20 min home, wanted at 2027-03-01 08:00 (UTC+00:00)\n"
+    + "0 pilots: 0 on time, 0 late, 0 not within 24 hours\n"
+  options = "--job-at 2027-03-01T08:00Z --job-minutes 90 --job-home 20 --why"
+  with_tool(() => {
+    expect run_command(options, input: header) == CommandResult { exit_code: 1, stdout }
+  })
+}
+
 test "late pilots tie by time at home, and those with no start by appearance" with scenarios {
   input = header
     + "Ann,2027-01-04T00:00Z,2027-01-09T00:00Z,0\n"
@@ -1092,6 +1184,28 @@ test "a pilot who's still short of rest after --from doesn't pass the rolling ch
   })
 }
 
+test "a pilot who's still short of rest after --from gets just their last breach" with scenarios {
+  input = header
+    + "Ann,2027-01-10T05:00+01:00,2027-01-10T20:00+01:00,30\n"
+    + "Ann,2027-01-31T05:00+01:00,2027-01-31T20:00+01:00,30\n"
+  stdout = """
+    Ann: passes the daily check, fails the rolling check
+      Window 2027-01-30 20:30 to 2027-01-31 20:30 (UTC+01:00)
+        Too little rest: 510 min, where 600 are required
+        line 3    930  2027-01-31 05:00 to 2027-01-31 20:30
+        all duty  930
+        rest 1    510  2027-01-30 20:30 to 2027-01-31 05:00
+        all rest  510  in 1 piece
+
+    1 roster: 1 judged differently, 0 failing both, 0 passing both
+
+    """
+  with_tool(() => {
+    expect run_command("--from 2027-02-01T00:00+01:00", input: input)
+      == CommandResult { exit_code: 1, stdout }
+  })
+}
+
 test "--from may be the first minute of the calendar, or the last" with scenarios {
   last_job = header + "Ann,9998-12-30T00:00Z,9998-12-30T23:59Z,0\n"
   with_tool(() => {
@@ -1126,6 +1240,20 @@ test "a header with no records is refused" with scenarios {
     expect run_command(options, input: header) == refused(no_records)
     expect run_command(options, input: "\n\n{header}\n")
       == refused("line 3: there are no records after the header")
+  })
+}
+
+test "having no records is named before --from is found to be too late" with scenarios {
+  with_tool(() => {
+    expect run_command("--from 2027-02-01T00:00Z", input: "\n{header}")
+      == refused("line 2: there are no records after the header")
+  })
+}
+
+test "options that clash are named before any other mistake" with scenarios {
+  with_tool(() => {
+    expect run_command("--all --job-minutes 90 --from 2027-03-01", input: header + "-,x,y,z\n")
+      == refused("--from can't go with --job-at, --job-minutes, --job-home or --why")
   })
 }
 
