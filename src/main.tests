@@ -337,33 +337,6 @@ test "each window of a roster has its own clock" with scenarios {
   })
 }
 
-fn csv_row(pilot: Str, job: Job) -> Text {
-  (start, end) = (Moment.from_seconds(job.start * 60), Moment.from_seconds(job.off_ship * 60))
-  "{pilot},{start},{end},{job.home - job.off_ship}\n"
-}
-
-test "lists just the rosters that the two models judge differently" (
-  anns: List<DrawnJob>,
-  bos: List<DrawnJob>,
-) with scenarios {
-  var input = "{header}", differing = List<Text>(), exit_code = 0
-  for (pilot, jobs) in [("Ann", jobs_of(anns)), ("Bo", jobs_of(bos))] {
-    for job in jobs { input.add(csv_row(pilot, job)) }
-    passes_rolling = model.failing_ends(jobs, usual).is_empty()
-    passes_daily = model.first_short_day(jobs, usual) is none
-    if passes_rolling != passes_daily { differing.push(pilot) }
-    if not passes_rolling { exit_code = 1 }
-  }
-
-  if anns.is_empty() and bos.is_empty() { exit_code = 2 }
-  with_tool(() => {
-    outcome = run_command("", input: input)
-    headings = outcome.stdout.lines().filter(line => line.ends_with("the rolling check"))
-    expect headings.map(line => "{line.cut(':').0}") == differing
-    expect outcome.exit_code == exit_code
-  })
-}
-
 type Pilot = ann | bo | cy
 type Spelling = plain | capitals | padded
 
@@ -377,9 +350,32 @@ fn Writing.name(self) -> Text {
 
 fn Writing.row(self, job: Job) -> Text {
   name = if @spelling is :padded { " {@name().replace(" ", "  ")} " } else { @name() }
-  start = "{local_time(job.start, @start_offset)}{offset_text(@start_offset)}"
-  end = "{local_time(job.off_ship, @end_offset)}{offset_text(@end_offset)}"
+  (start, end) = (cell_time(job.start, @start_offset), cell_time(job.off_ship, @end_offset))
   "{name},{start},{end},{job.home - job.off_ship}\n"
+}
+
+fn cell_time(minute: Int, utc_offset: Int) -> Text {
+  "{local_time(minute, utc_offset)}{offset_text(utc_offset)}"
+}
+
+// A space would split the argument in two.
+fn option_time(minute: Int, utc_offset: Int) -> Text {
+  cell_time(minute, utc_offset).replace(" ", "T")
+}
+
+fn rows_of(drawn: [(Writing, DrawnJob)], shift: Int = 0) -> List<(Writing, Job)> {
+  jobs = shifted(jobs_of(drawn.map(row => row.1)), shift)
+  List.filled_by(drawn.size, at => (drawn[at].0, jobs[at]))
+}
+
+// Each job gets the line that it ends up on.
+fn shuffle_rows(edit rows: List<(Writing, Job)>, edit rng: random.Rng) {
+  rng.shuffle(edit rows)
+  for at in 0..rows.size { rows[at].1.line = at + 2 }
+}
+
+fn csv_of(rows: [(Writing, Job)]) -> Text {
+  header + rows.map(((writing, job)) => writing.row(job)).join("")
 }
 
 fn expected_rosters(rows: [(Writing, Job)]) -> List<Roster> {
@@ -400,10 +396,6 @@ fn rule_options(rules: Rules) -> Text {
     + " --max-pieces {rules.max_pieces} --min-gap {rules.min_gap}"
 }
 
-fn from_option(from: WrittenTime) -> Text {
-  "--from {local_time(from.minute, from.utc_offset).replace(" ", "T")}{offset_text(from.utc_offset)}"
-}
-
 // Gives the command these rows and options, and expects all that it prints to be the model's.
 fn expect_models_report(
   rows: [(Writing, Job)],
@@ -421,11 +413,33 @@ fn expect_models_report(
     else => CommandResult { exit_code: if all_pass { 0 } else { 1 }, stdout }
   }
 
-  input = header + rows.map(((writing, job)) => writing.row(job)).join("")
   options = rule_options(rules)
     + (if lists_all { " --all" } else { "" })
-    + (if from is some(time) { " {from_option(time)}" } else { "" })
-  with_tool(() => { expect run_command(options, input: input) == expected })
+    + (if from is some(time) { " --from {option_time(time.minute, time.utc_offset)}" } else { "" })
+  with_tool(() => { expect run_command(options, input: csv_of(rows)) == expected })
+}
+
+test "lists just the rosters that the two models judge differently" (
+  anns: List<DrawnJob>,
+  bos: List<DrawnJob>,
+) with scenarios {
+  var input = "{header}", differing = List<Text>(), exit_code = 0
+  for (pilot, jobs) in [(Pilot.ann, jobs_of(anns)), (Pilot.bo, jobs_of(bos))] {
+    writing = Writing { pilot, spelling: :plain, start_offset: 0, end_offset: 0 }
+    for job in jobs { input.add(writing.row(job)) }
+    passes_rolling = model.failing_ends(jobs, usual).is_empty()
+    passes_daily = model.first_short_day(jobs, usual) is none
+    if passes_rolling != passes_daily { differing.push(writing.name()) }
+    if not passes_rolling { exit_code = 1 }
+  }
+
+  if anns.is_empty() and bos.is_empty() { exit_code = 2 }
+  with_tool(() => {
+    outcome = run_command("", input: input)
+    headings = outcome.stdout.lines().filter(line => line.ends_with("the rolling check"))
+    expect headings.map(line => "{line.cut(':').0}") == differing
+    expect outcome.exit_code == exit_code
+  })
 }
 
 // Where in the calendar a generated roster lies.
@@ -442,9 +456,7 @@ test "mixed records get the model's report, on any clocks and with any options" 
   limits: DrawnRules,
   lists_all: Bool,
 ) with scenarios {
-  jobs = shifted(jobs_of(drawn.map(row => row.1)), era.minute)
-  rows = List.filled_by(drawn.size, at => (drawn[at].0, jobs[at]))
-  expect_models_report(rows, rules_of(limits), lists_all)
+  expect_models_report(rows_of(drawn, era.minute), rules_of(limits), lists_all)
 }
 
 test "from any time, mixed records get the model's report" (
@@ -456,12 +468,9 @@ test "from any time, mixed records get the model's report" (
   nudge: Nudge,
   utc_offset: UtcOffset,
 ) with scenarios {
-  jobs = shifted(jobs_of(drawn.map(row => row.1)), era.minute)
-  rows = List.filled_by(drawn.size, at => (drawn[at].0, jobs[at]))
-
   // Half a day is added so that the time is often after the last job.
   from = WrittenTime { minute: era.minute + (from_hour + 12) * 60 + nudge, utc_offset }
-  expect_models_report(rows, rules_of(limits), lists_all, from)
+  expect_models_report(rows_of(drawn, era.minute), rules_of(limits), lists_all, from)
 }
 
 test "a day after any job's journey home, --from gets the model's report or refusal" (
@@ -471,9 +480,9 @@ test "a day after any job's journey home, --from gets the model's report or refu
   utc_offset: UtcOffset,
 ) with scenarios {
   if drawn.is_empty() { return }
-  jobs = jobs_of(drawn.map(row => row.1))
-  rows = List.filled_by(drawn.size, at => (drawn[at].0, jobs[at]))
-  from = WrittenTime { minute: jobs[Int(chosen) % jobs.size].home + 1440 + nudge, utc_offset }
+  rows = rows_of(drawn)
+  (_, job) = rows[Int(chosen) % rows.size]
+  from = WrittenTime { minute: job.home + 1440 + nudge, utc_offset }
   expect_models_report(rows, usual, lists_all: true, from)
 }
 
@@ -490,8 +499,7 @@ test "a month of mixed records gets the model's report" (seed: u64) with scenari
     }
   }
 
-  rng.shuffle(edit rows)
-  for at in 0..rows.size { rows[at].1.line = at + 2 }
+  shuffle_rows(edit rows, edit rng)
   expect_models_report(rows, likely_rules(edit rng), rng.chance(0.5))
 }
 
@@ -500,11 +508,8 @@ test "a minute's work in another season changes nothing in the report" (
   other_offset: UtcOffset,
 ) with scenarios {
   if drawn.is_empty() { return }
-  var input = "{header}"
-  for at, job in jobs_of(drawn.map(row => row.1)) {
-    input.add(Writing { ..drawn[at].0, spelling: :plain }.row(job))
-  }
-
+  input =
+    csv_of(rows_of(drawn.map(((writing, job)) => (Writing { ..writing, spelling: :plain }, job))))
   start = each(-180, 180) * 1440
   writing = Writing { ..drawn[0].0, spelling: :plain, start_offset: other_offset }
   other_row = writing.row(job_between(start, start + 1))
@@ -770,9 +775,8 @@ test "a later start can be worse than an earlier one" with scenarios {
     2 pilots: 1 on time, 1 late, 0 not within 24 hours
 
     """
-  options = "--job-at 2027-01-05T08:00+01:00 --job-minutes 240 --job-home 45"
   with_tool(() => {
-    expect run_command(options, input: input) == CommandResult { exit_code: 0, stdout }
+    expect run_command(new_job_options, input: input) == CommandResult { exit_code: 0, stdout }
   })
 }
 
@@ -817,7 +821,7 @@ test "--why names the duty that's in the way, or shows the breach" with scenario
     3 pilots: 0 on time, 2 late, 1 not within 24 hours
 
     """
-  options = "--job-at 2027-01-05T08:00+01:00 --job-minutes 240 --job-home 45 --why"
+  options = "{new_job_options} --why"
   with_tool(() => {
     expect run_command(options, input: input) == CommandResult { exit_code: 1, stdout }
   })
@@ -1009,21 +1013,19 @@ test "mixed records get the model's starts, on any clocks and with any options" 
     }
   }
 
-  rng.shuffle(edit rows)
-  for at in 0..rows.size { rows[at].1.line = at + 2 }
+  shuffle_rows(edit rows, edit rng)
   utc_offset = rng.between(-48, 52) * 15
   new_job = Job { ..moved_to(likely_new_job(edit rng), wanted), line: new_job_line, utc_offset }
   (rules, explains) = (likely_rules(edit rng), rng.chance(0.75))
 
   stdout = expected_starts(expected_rosters(rows), new_job, rules, explains)
   exit_code: u8 = if stdout.contains("can start on time") { 0 } else { 1 }
-  input = header + rows.map(((writing, job)) => writing.row(job)).join("")
-  options = "--job-at {local_time(wanted, utc_offset).replace(" ", "T")}{offset_text(utc_offset)}"
+  options = "--job-at {option_time(wanted, utc_offset)}"
     + " --job-minutes {new_job.off_ship - wanted} --job-home {new_job.home - new_job.off_ship}"
     + " {rule_options(rules)}"
     + (if explains { " --why" } else { "" })
   with_tool(() => {
-    expect run_command(options, input: input) == CommandResult { exit_code, stdout }
+    expect run_command(options, input: csv_of(rows)) == CommandResult { exit_code, stdout }
   })
 }
 
