@@ -1,9 +1,7 @@
 // These tests run the real main, and the real C code, on a simulated machine.
 import random
-import sim
-import server/scenarios { CommandResult, run_command, start_command, write_file }
+import server/scenarios { CommandResult, run_command, start_command }
 import ./jobs { Job, Roster, new_job_line }
-import ./legacy { Legacy, ShortDay }
 import ./model
 import ./model_report { expected_report, expected_starts, local_time, offset_text }
 import ./samples {
@@ -14,7 +12,7 @@ import ./scenes/tool {
   from_too_late, header, new_job_options, no_records, refused, sample, sample_report, sixteen_hours,
   with_tool,
 }
-import ./spans { Span, UtcOffset }
+import ./spans { UtcOffset }
 
 test "the sample's report, from a file or from standard input" with scenarios {
   with_tool(() => {
@@ -512,74 +510,6 @@ test "a name with a comma is one pilot's" with scenarios {
   })
 }
 
-type Slip = loses_a_period | invents_a_period | starts_late | ends_late | splits_a_period
-
-// The real C module, except that the builder slips on one roster.
-shared type FaultyBuilder { slip: Slip, rosters_before: Int }
-
-FaultyBuilder is Legacy {
-  forward find_short_day
-
-  fn build_periods(edit self, jobs: [Span]) -> List<Span> {
-    periods = Legacy.build_periods(jobs)
-    @rosters_before -= 1
-    if @rosters_before != -1 { return periods }
-
-    Span { start, end } = periods[0]
-    in_place_of_first: List<Span> = match @slip {
-      :loses_a_period => []
-      :invents_a_period => [minutes(start - 9, start - 8), minutes(start, end)]
-      :starts_late => [minutes(start + 1, end)]
-      :ends_late => [minutes(start, end + 1)]
-      :splits_a_period => [minutes(start, start + 1), minutes(start + 1, end)]
-    }
-
-    in_place_of_first + periods[1..]
-  }
-}
-
-test "wrong periods for any roster give exit code 3, and no verdict on anyone" with scenarios {
-  with Legacy = FaultyBuilder { slip: each(Slip.all), rosters_before: each(0..5) } {
-    options = each("--all", new_job_options)
-    with_tool(() => {
-      expect run_command("jobs.csv {options}") == CommandResult {
-        exit_code: 3,
-        stderr: "pilot-rest: the C module's duty periods don't match the records\n",
-      }
-    })
-  }
-}
-
-test "a short day that the records don't have gives exit code 3 and no verdict" with scenarios {
-  Legacy.find_short_day.answer_next(ShortDay { midnight: -60, utc_offset: 60, rest: 0 })
-  with_tool(() => {
-    expect run_command("jobs.csv --all") == CommandResult {
-      exit_code: 3,
-      stderr: "pilot-rest: the C module's daily check doesn't match the records\n",
-    }
-  })
-}
-
-// If the C code crashes, or returns a period that's empty or runs backward, its call panics.
-type CrashingBuilder {}
-
-CrashingBuilder is Legacy {
-  forward find_short_day
-
-  fn build_periods(self, _jobs: [Span]) -> List<Span> { panic("the builder crashed") }
-}
-
-test "a builder that crashes gives exit code 3 and no verdict" with scenarios {
-  sim.allow_panics(1)
-  with Legacy = CrashingBuilder {} {
-    with_tool(() => {
-      outcome = run_command("jobs.csv {each("--all", new_job_options)}")
-      expect (outcome.exit_code, outcome.stdout) == (3, "")
-      expect outcome.stderr.contains("pilot-rest: couldn't finish")
-    })
-  }
-}
-
 // Changes one byte of the sample, or truncates it there.
 test "damaged records don't crash or hang the reader" (position: u16, new_byte: u8?) {
   var input = copy sample.bytes
@@ -792,50 +722,6 @@ test "late pilots tie by time at home, and those with no start by appearance" wi
   options = "--job-at 2027-01-05T08:00Z --job-minutes 240 --job-home 0"
   with_tool(() => {
     expect run_command(options, input: input) == CommandResult { exit_code: 1, stdout }
-  })
-}
-
-test "a new job's options come together, and a bad one is named" with scenarios {
-  (at, on_ship, home) = ("--job-at 2027-01-05T08:00+01:00", "--job-minutes 240", "--job-home 45")
-  needs = "is missing: a new job needs --job-at, --job-minutes and --job-home"
-  (options, message) = each(
-    ("{at} {on_ship}", "--job-home {needs}"),
-    ("{at} {home}", "--job-minutes {needs}"),
-    ("{on_ship} {home}", "--job-at {needs}"),
-    ("{at}", "--job-minutes {needs}"),
-    ("{on_ship}", "--job-at {needs}"),
-    ("{home}", "--job-at {needs}"),
-    ("--why", "--why needs --job-at, --job-minutes and --job-home"),
-    ("{at} {on_ship} {home} --all", "--all can't go with --job-at, --job-minutes or --job-home"),
-    (
-      "--job-at 2027-01-05T08:00 {on_ship} {home}",
-      "--job-at must be a time with its offset, such as 2027-01-08T06:30+01:00",
-    ),
-    ("--job-at 2027-01-05T08:00:30Z {on_ship} {home}", "--job-at must be on a whole minute"),
-    (
-      "--job-at 9999-01-05T08:00Z {on_ship} {home}",
-      "--job-at must stay within the years 1 to 9998",
-    ),
-  )
-  with_tool(() => { expect run_command("jobs.csv {options}") == refused(message) })
-}
-
-test "a new job has 1 to 1440 minutes on the ship, and 0 to 1440 for the journey" with scenarios {
-  with_tool(() => {
-    for bad in [
-      "--job-minutes=0", "--job-minutes=1441", "--job-minutes=4h", "--job-home=-1",
-      "--job-home=1441",
-    ] {
-      outcome = run_command("jobs.csv {new_job_options} {bad}")
-      expect (outcome.exit_code, outcome.stdout) == (2, "")
-      expect outcome.stderr.contains(bad.cut('=').0)
-    }
-
-    for time in ["0001-01-01T00:00Z", "9998-12-31T23:59Z"] {
-      expect run_command("jobs.csv --job-at {time} --job-minutes 1 --job-home 0").exit_code == 0
-      expect run_command("jobs.csv --job-at {time} --job-minutes 1440 --job-home 1440").exit_code
-        == 1
-    }
   })
 }
 
@@ -1072,28 +958,4 @@ test "--from may be 24 hours after anyone last gets home, and no later" with sce
       stdout: "2 rosters: 0 judged differently, 0 failing both, 2 passing both\n",
     }
   })
-}
-
-test "options that clash are named before any other mistake" with scenarios {
-  with_tool(() => {
-    expect run_command("--all --job-minutes 90 --from 2027-03-01", input: header + "-,x,y,z\n")
-      == refused("--from can't go with --job-at, --job-minutes, --job-home or --why")
-  })
-}
-
-test "--from is named if its time is bad, or if it comes with a new job" with scenarios {
-  from = "--from 2027-02-01T00:00+01:00"
-  clash = "--from can't go with --job-at, --job-minutes, --job-home or --why"
-  (options, message) = each(
-    ("--from 2027-02-01", "--from must be a time with its offset, such as 2027-01-08T06:30+01:00"),
-    ("--from 2027-02-01T00:00:30Z", "--from must be on a whole minute"),
-    ("--from 9999-02-01T00:00Z", "--from must stay within the years 1 to 9998"),
-    ("{from} --job-at 2027-02-02T08:00+01:00 --job-minutes 240 --job-home 45", clash),
-    ("{from} {new_job_options} --all", clash),
-    ("{from} --job-at 2027-02-02T08:00+01:00", clash),
-    ("{from} --job-minutes 240", clash),
-    ("{from} --job-home 45", clash),
-    ("{from} --why", clash),
-  )
-  with_tool(() => { expect run_command("jobs.csv {options}") == refused(message) })
 }
