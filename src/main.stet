@@ -9,10 +9,11 @@ import ./comparison { Comparison }
 import ./daily { WrongDay }
 import ./jobs { Job, Roster, new_job_line }
 import ./periods { WrongPeriods }
-import ./records { WrittenTime }
+import ./records
 import ./report
 import ./rest_rules { Positive, Rules }
 import ./spans { DayMinutes, Minute, minutes_per_day }
+import ./times { WrittenTime }
 
 const usual = Rules {}
 
@@ -76,7 +77,7 @@ fn Options.new_job(self) -> Job? {
 }
 
 fn read_time(option: Str, time: Str) -> WrittenTime {
-  records.parse_time(unicode.trim(time)) catch problem {
+  times.parse(unicode.trim(time)) catch problem {
     fail Failure.bad_input("{option} {problem.message}")
   }
 }

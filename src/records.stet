@@ -1,60 +1,32 @@
 // Reads job records from CSV, and sorts them into a roster for each pilot.
 import csv
 import unicode
-import zone
 import ./jobs { Job, Roster }
 import ./names { Name }
-import ./spans { UtcOffset }
+import ./times { RecordMinute }
 
 const columns: [Str; 4] = ["pilot", "start", "end", "journey_home"]
-const after_date = ascii_set("Tt ")
-const in_clock = ascii_set("0123456789:")
+const semicolons = "cells need commas between them, not semicolons"
 
-// The years 1 to 9998, so that a window around any record can be printed with a four-digit year.
-pub type RecordMinute = Int where -1_035_593_280 <= it < 4_222_846_080
-
-pub data WrittenTime { minute: RecordMinute, utc_offset: UtcOffset }
 data Record { pilot: Text, job: Job }
 
-pub table Problem | message: Str {
-  missing_column  | "is missing from the header"
-  repeated_column | "is in the header more than once"
+// What can be wrong with a cell, besides how a time is written.
+table Problem     | message: Str {
   blank           | "can't be blank"
   no_letter       | "must have a letter or a digit"
   shared_job      | "can't hold /, & or +: each pilot needs a record of their own"
-  not_a_time      | "must be a time with its offset, such as 2027-01-08T06:30+01:00"
-  has_seconds     | "must be on a whole minute"
-  out_of_range    | "must stay within the years 1 to 9998"
   not_after_start | "must be after start"
   not_minutes     | "must be a whole number of minutes, 0 or more"
 }
 
-pub data BadRecord { line: Size, column: Text, problem: Problem }
+pub data Refusal { line: Size, reason: Text }
 
-pub BadRecord is Shown {
-  fn text(self) -> Text { "line {@line}: {@column} {@problem.message}" }
+pub Refusal is Shown {
+  fn text(self) -> Text { "line {@line}: {@reason}" }
 }
 
-pub data DittoMark { line: Size }
-
-pub DittoMark is Shown {
-  fn text(self) -> Text {
-    "line {@line}: an opening quote before a comma or a line ending looks like a ditto mark"
-  }
-}
-
-pub data Semicolons { line: Size }
-
-pub Semicolons is Shown {
-  fn text(self) -> Text {
-    "line {@line}: cells need commas between them, not semicolons"
-  }
-}
-
-pub data NoRecords { header_line: Size }
-
-pub NoRecords is Shown {
-  fn text(self) -> Text { "line {@header_line}: there are no records after the header" }
+fn column_refusal(line: Size, column: Str, message: Str) -> Refusal {
+  Refusal { line, reason: "{column} {message}" }
 }
 
 // Returns the rosters in the order in which their pilots first appear.
@@ -72,14 +44,21 @@ pub fn read_rosters(text: Str, needs_records: Bool = false) -> List<Roster> {
     by_pilot.get_or_insert(key, []).push(record)
   }
 
-  if needs_records and by_pilot.is_empty() { fail NoRecords { header_line } }
+  if needs_records and by_pilot.is_empty() {
+    fail Refusal { line: header_line, reason: "there are no records after the header" }
+  }
+
   by_pilot.map((_, records) => roster_of(records))
 }
 
 // Returns false if no rows are left.
 fn next_row(edit reader: csv.Reader) -> Bool {
   if not reader.next() { return false }
-  if reader.row.any(looks_like_ditto) { fail DittoMark { line: reader.line } }
+  if reader.row.any(looks_like_ditto) {
+    reason = "an opening quote before a comma or a line ending looks like a ditto mark"
+    fail Refusal { line: reader.line, reason }
+  }
+
   true
 }
 
@@ -94,23 +73,26 @@ fn read_header(edit reader: csv.Reader, text: Str) -> List<Text> {
     // Quoted cells with semicolons between them aren't even valid CSV.
     var by_semicolons = csv.reader(text, ';')
     cells = read_headings(edit by_semicolons) catch _ { fail invalid }
-    if columns.any(column => cells.has(column)) { fail Semicolons { line: by_semicolons.line } }
+    if columns.any(column => cells.has(column)) {
+      fail Refusal { line: by_semicolons.line, reason: semicolons }
+    }
+
     fail invalid
   }
 
   parts = headings.flat_map(heading => heading.split(';').map(part => part.trim()))
   if columns.any(column => parts.has(column) and not headings.has(column)) {
-    fail Semicolons { line: reader.line }
+    fail Refusal { line: reader.line, reason: semicolons }
   }
 
   for column in columns {
     count = headings.count(heading => heading == column)
     if count == 0 {
-      fail BadRecord { line: reader.line, column, problem: :missing_column }
+      fail column_refusal(reader.line, column, "is missing from the header")
     }
 
     if count > 1 {
-      fail BadRecord { line: reader.line, column, problem: :repeated_column }
+      fail column_refusal(reader.line, column, "is in the header more than once")
     }
   }
 
@@ -143,7 +125,7 @@ fn read_record(
     spellings.get_or_insert_by(cell, () => parse_name(cell))
   })
 
-  start = read_cell(reader, headings, "start", parse_time)
+  start = read_cell(reader, headings, "start", times.parse)
   off_ship = read_cell(reader, headings, "end", cell => parse_end(cell, start.minute))
   home = read_cell(reader, headings, "journey_home", cell => parse_arrival(cell, off_ship))
   job = Job { line: reader.line, start: start.minute, off_ship, home, utc_offset: start.utc_offset }
@@ -154,11 +136,14 @@ fn read_cell<T: Owned>(
   reader: csv.Reader,
   headings: [Text],
   column: Str,
-  parse: fn(Str) -> T fails Problem,
+  parse: fn(Str) -> T fails Problem | times.Problem,
 ) -> T {
   at = headings.find(column) else panic("the header has every column")
-  parse(unicode.trim(reader.row[at])) catch problem {
-    fail BadRecord { line: reader.line, column, problem }
+  parse(unicode.trim(reader.row[at])) catch failure {
+    fail column_refusal(reader.line, column, match failure {
+      Problem(problem) => problem.message
+      times.Problem(problem) => problem.message
+    })
   }
 }
 
@@ -168,32 +153,8 @@ fn parse_name(cell: Str) -> Name {
   Name.read(cell) else fail Problem.no_letter
 }
 
-// The offset is required, because a night on which the clocks change can't be measured without it.
-pub fn parse_time(cell: Str) -> WrittenTime {
-  parsed = zone.parse_iso8601(cell) else fail Problem.not_a_time
-  (some(moment), some(offset_seconds)) =
-    (parsed.moment(), parsed.offset) else fail Problem.not_a_time
-  if moment.ms() % 60_000 != 0 or parsed.extra_nanos != 0 or offset_seconds % 60 != 0 {
-    fail Problem.has_seconds
-  }
-
-  if has_leap_second(cell) { fail Problem.has_seconds }
-
-  minute = RecordMinute.of(moment.ms() / 60_000) else fail Problem.out_of_range
-  utc_offset = UtcOffset.of(offset_seconds / 60) else fail Problem.not_a_time
-  WrittenTime { minute, utc_offset }
-}
-
-// The parser turns 60 seconds into the next minute, so only the text of a valid time shows them.
-// No hour or minute is 60.
-fn has_leap_second(time: Str) -> Bool {
-  date_end = time.bytes.find_in(after_date) else panic("an offset follows a time of day")
-  clock_end = time.bytes.skip(date_end + 1, in_clock)
-  time.bytes[..clock_end].ends_with("60")
-}
-
 fn parse_end(cell: Str, start: RecordMinute) -> RecordMinute {
-  end = parse_time(cell).minute
+  end = times.parse(cell).minute
   if end <= start { fail Problem.not_after_start }
   end
 }
@@ -201,5 +162,5 @@ fn parse_end(cell: Str, start: RecordMinute) -> RecordMinute {
 // Reads the length of the journey home, and returns when it ends.
 fn parse_arrival(cell: Str, off_ship: RecordMinute) -> RecordMinute {
   journey = cell.parse_digits(10) else fail Problem.not_minutes
-  RecordMinute.of(i128(journey) + off_ship) else fail Problem.out_of_range
+  RecordMinute.of(i128(journey) + off_ship) else fail times.Problem.out_of_range
 }

@@ -1,7 +1,13 @@
 import random
 
-fn read_rows(rows: [Str]) -> List<Roster> {
-  read_rosters("pilot,start,end,journey_home\n" + rows.join("\n"))
+const header = "pilot,start,end,journey_home\n"
+
+fn read_rows(rows: [Str]) -> List<Roster> { read_rosters(header + rows.join("\n")) }
+
+// Returns the message that the text is refused with, or else "accepted".
+fn refusal(text: Str) -> Text {
+  _ = read_rosters(text) catch e { return "{e}" }
+  "accepted"
 }
 
 test "each pilot's records make one roster, however the name is typed" {
@@ -117,8 +123,7 @@ test "each pilot gets one roster, of all their records and nobody else's" (seed:
 
 test "a name that leaves no mark is blank" (seed: u64) {
   var rng = random.new(seed)
-  expect refusal("{quoted(filler(edit rng))},1970-01-01T00:00Z,1970-01-01T01:00Z,0")
-    == "2 pilot blank"
+  expect refusal(header + row_of(filler(edit rng))) == "line 2: pilot can't be blank"
 }
 
 fn all_chars_with(properties: [Str]) -> List<Char> {
@@ -153,7 +158,9 @@ fn row_of(name: Str) -> Text { "{quoted(name)},1970-01-01T00:00Z,1970-01-01T01:0
 test "nothing but a letter or a digit makes a name" {
   others = all_chars_with(["M", "Z", "Cc", "Cf", "Default_Ignorable_Code_Point"])
   accepted = (all_punctuation() + others + ['\u{e000}']).filter(char => {
-    ["{char}", "({char} {char})"].any(name => not refusal(row_of(name)).starts_with("2 pilot "))
+    ["{char}", "({char} {char})"].any(
+      name => not refusal(header + row_of(name)).starts_with("line 2: pilot ")
+    )
   })
 
   expect accepted.first_items(9) == []
@@ -162,16 +169,17 @@ test "nothing but a letter or a digit makes a name" {
 test "one letter or digit makes a name, in any script or form" (seed: u64) {
   var rng = random.new(seed)
   for name in [char_with("Lu", edit rng), char_with("Nd", edit rng), "李", "ע", "Ⓐ", "②", "Ⅳ"] {
-    expect refusal(row_of(name)) == "accepted"
-    expect refusal(row_of("\"{filler(edit rng)}{name}.")) == "accepted"
+    expect refusal(header + row_of(name)) == "accepted"
+    expect refusal(header + row_of("\"{filler(edit rng)}{name}.")) == "accepted"
   }
 }
 
 test "a name is refused just if a mark in it is some form of /, & or +" {
   (before, after) = each(("Ann", "Bo"), ("", "Ann"), ("Ann ", ""), ("1", "2"))
+  shared = "line 2: pilot can't hold /, & or +: each pilot needs a record of their own"
   misjudged = all_punctuation().filter(char => {
-    expected = if joins_pilots(char) { "2 pilot shared_job" } else { "accepted" }
-    refusal(row_of("{before}{char}{after}")) != expected
+    expected = if joins_pilots(char) { shared } else { "accepted" }
+    refusal(header + row_of("{before}{char}{after}")) != expected
   })
 
   expect misjudged == []
@@ -260,8 +268,8 @@ test "columns are found by name, and others are ignored" {
 }
 
 test "other columns are ignored even if they share a name" {
-  header = "pilot,Port,start,{each("Port", "port")},end,journey_home\n"
-  text = header + "Ann,Oslo,1970-01-01T00:00Z,Moss,1970-01-01T01:00Z,7\n"
+  headings = "pilot,Port,start,{each("Port", "port")},end,journey_home\n"
+  text = headings + "Ann,Oslo,1970-01-01T00:00Z,Moss,1970-01-01T01:00Z,7\n"
   expect read_rosters(text)[0].jobs
     == [Job { line: 2, start: 0, off_ship: 60, home: 67, utc_offset: 0 }]
 }
@@ -292,16 +300,11 @@ test "a file is read if it has each needed column once, whatever else it has" (
   text = "{headings.join(",")}\n{layout.map(column => column.cell).join(",")}\n"
   if others.any(column => needed.has(column)) {
     // There's no telling which of the two is meant.
-    expect read_rosters(text) fails BadRecord { problem: :repeated_column, .. }
+    expect refusal(text).ends_with(" is in the header more than once")
   } else {
     job = Job { line: 2, start: 0, off_ship: 60, home: 67, utc_offset: 0 }
     expect read_rosters(text) == [Roster { pilot: "Ann", jobs: [job] }]
   }
-}
-
-fn refusal_text(text: Str) -> Text {
-  _ = read_rosters(text) catch e { return "{e}" }
-  "accepted"
 }
 
 test "semicolons are blamed if they hide a column, and otherwise one that's gone is missing" (
@@ -326,11 +329,11 @@ test "semicolons are blamed if they hide a column, and otherwise one that's gone
   })
 
   (before, line) = if blank_lines { ("\u{feff}\n\n", 3) } else { ("", 1) }
-  expect refusal_text("{before}{headings.join(";")}\n")
+  expect refusal("{before}{headings.join(";")}\n")
     == "line {line}: cells need commas between them, not semicolons"
 
   // A semicolon in another heading is no fault.
-  expect refusal_text("{before}{headings.join(",")},from;to\n")
+  expect refusal("{before}{headings.join(",")},from;to\n")
     == if needed.has(lost) {
       "line {line}: {lost.heading} is missing from the header"
     } else {
@@ -340,9 +343,9 @@ test "semicolons are blamed if they hide a column, and otherwise one that's gone
 
 test "one semicolon is blamed too, but not for other faults" {
   semicolons = "line 1: cells need commas between them, not semicolons"
-  expect refusal_text("pilot,start;end,journey_home\n") == semicolons
-  expect refusal_text("\"pilot;start;end;journey_home\"\n") == semicolons
-  expect refusal_text("pilot,start,end,journey_home,start;end\n") == "accepted"
+  expect refusal("pilot,start;end,journey_home\n") == semicolons
+  expect refusal("\"pilot;start;end;journey_home\"\n") == semicolons
+  expect refusal("pilot,start,end,journey_home,start;end\n") == "accepted"
   expect read_rosters("\"pilot\"s,start,end,journey_home,from;to\n") fails csv.ParseError {
     line: 1,
     kind: :text_after_quote,
@@ -356,12 +359,12 @@ test "a row with a cell too many or too few is refused" {
 
 test "a file needs its header, even if it has no records" {
   expect read_rows([]).is_empty()
-  expect read_rosters("") fails BadRecord { line: 1, column: "pilot", problem: :missing_column }
-  expect read_rosters("pilot,start,end\n") fails BadRecord { column: "journey_home", .. }
+  expect refusal("") == "line 1: pilot is missing from the header"
+  expect refusal("pilot,start,end\n") == "line 1: journey_home is missing from the header"
 }
 
 test "a missing column is reported on the header's own line" {
-  expect read_rosters("\n\npilot,start,end\n") fails BadRecord { line: 3, .. }
+  expect refusal("\n\npilot,start,end\n") == "line 3: journey_home is missing from the header"
 }
 
 type Mistake =
@@ -373,32 +376,18 @@ type Mistake =
   | extra_cell
   | ditto_marks
 
-fn refused_line(text: Str) -> Int? {
-  _ = read_rosters(text) catch e {
-    return match e {
-      BadRecord(bad) => bad.line
-      DittoMark(bad) => bad.line
-      Semicolons(bad) => bad.line
-      NoRecords(bad) => bad.header_line
-      csv.ParseError(bad) => bad.line
-    }
-  }
-
-  none
-}
-
 test "a refusal names the line on which the bad row begins" (mistake: Mistake, seed: u64) {
-  header = "pilot,start,end,journey_home,note"
+  headings = "pilot,start,end,journey_home,note"
   record = "Ann,1970-01-01T00:00Z,1970-01-01T01:00Z,0,\"fog,\nthen ice\""
   var rng = random.new(seed), before = "\n".repeat(rng.below(3))
   if mistake is not :lost_column | :repeated_column {
-    before.add("{header}\n")
+    before.add("{headings}\n")
     for _ in 0..rng.below(4) { before.add(record + "\n".repeat(rng.between(1, 3))) }
   }
 
   bad_row = match mistake {
-    :lost_column => header.replace("end", "finish")
-    :repeated_column => header.replace("note", "end")
+    :lost_column => headings.replace("end", "finish")
+    :repeated_column => headings.replace("note", "end")
     :blank_name => record.replace("Ann", "")
     :bad_time => record.replace("Z", "")
     :lost_cell => record.replace("Ann,", "")
@@ -407,7 +396,12 @@ test "a refusal names the line on which the bad row begins" (mistake: Mistake, s
   }
 
   text = "{before}{bad_row}\n{record}\n".replace("\n", each("\n", "\r\n"))
-  expect refused_line(text) == before.count("\n") + 1
+  line = before.count("\n") + 1
+  if mistake is :lost_cell | :extra_cell {
+    expect refusal(text).ends_with(", on line {line}")
+  } else {
+    expect refusal(text).starts_with("line {line}: ")
+  }
 }
 
 // A header and five records, with other columns before, among and after the needed ones.
@@ -463,13 +457,12 @@ test "a quoted cell is taken for a ditto mark just if it spans lines and begins 
   sheet[row][column] = "\"{pieces.map(piece => piece.written).join("")}\""
   is_ditto = first is :comma | :lf | :crlf and pieces.any(piece => piece is :lf | :crlf)
 
-  var message = ""
-  _ = read_rosters(sheet_text(sheet, each("\n", "\r\n"))) catch e { message = "{e}" }
+  message = refusal(sheet_text(sheet, each("\n", "\r\n")))
   expect message.contains("ditto mark") == is_ditto
   if is_ditto {
     expect message.starts_with("line {row + 1}: ")
   } else if full_sheet()[0][column] == "port" {
-    expect message == ""
+    expect message == "accepted"
   }
 }
 
@@ -477,58 +470,23 @@ test "the first and last minutes that a record can have" {
   expect read_rows(["Ann,0001-01-01T00:00Z,9998-12-31T23:58Z,1"]).size == 1
 }
 
-test "however a time is written, it's read just if its seconds are zero" {
-  // Each date is 1 March 2027. Some of these parts have a 60 that isn't the seconds.
-  (date, colon) = each(
-    ("2027-03-01T", ":"),
-    ("2027-03-01t", ":"),
-    ("2027-03-01 ", ":"),
-    ("2027-060T", ":"),
-    ("2027-W09-1T", ":"),
-    ("20270301T", ""),
-    ("2027060T", ""),
-  )
-  (offset, utc_offset) = each(("Z", 0), ("-0600", -360), ("+06:00", 360), ("+01[Etc/GMT-1]", 60))
-  six_o_clock = 30_064_320 + 360 - utc_offset
-  expect parse_time("{date}06{offset}") == WrittenTime { minute: six_o_clock, utc_offset }
-  for minute in [0, 6, 59] {
-    to_the_minute = "{date}06{colon}{minute.zero_pad(2)}"
-    expected = WrittenTime { minute: six_o_clock + minute, utc_offset }
-    expect parse_time("{to_the_minute}{offset}") == expected
-    for seconds in 0..=60 {
-      for fraction in ["", ".000", ",0", ".060", ".000000001"] {
-        time = "{to_the_minute}{colon}{seconds.zero_pad(2)}{fraction}{offset}"
-        is_whole = seconds == 0 and fraction.trim_chars(ascii_set(".,0")).is_empty()
-        if is_whole {
-          expect parse_time(time) == expected
-        } else {
-          expect parse_time(time) fails :has_seconds
-        }
-      }
-    }
-  }
-}
-
-fn refusal(row: Str) -> Text {
-  _ = read_rows([row]) catch BadRecord(bad) { return "{bad.line} {bad.column} {bad.problem.name}" }
-  "accepted"
-}
-
 test "a bad record is refused, with its line and column" {
-  expect refusal(" ,2027-01-08T06:00Z,2027-01-08T07:00Z,0") == "2 pilot blank"
-  expect refusal("\u{200b},2027-01-08T06:00Z,2027-01-08T07:00Z,0") == "2 pilot blank"
-  expect refusal("A,2027-01-08T06:00,2027-01-08T07:00Z,0") == "2 start not_a_time"
-  expect refusal("A,2027-01-08T06:00Z,2027-02-30T07:00Z,0") == "2 end not_a_time"
-  expect refusal("A,2027-01-08T06:00:01Z,2027-01-08T07:00Z,0") == "2 start has_seconds"
-  expect refusal("A,2027-01-08T06:00Z,2027-01-08T07:00+01:00,0") == "2 end not_after_start"
-  expect refusal("A,0000-12-31T23:59Z,2027-01-08T07:00Z,0") == "2 start out_of_range"
-  for journey in ["", "-1", "1.5"] {
-    expect refusal("A,2027-01-08T06:00Z,2027-01-08T07:00Z,{journey}")
-      == "2 journey_home not_minutes"
-  }
-
-  for journey in ["1", "9223372036854775807"] {
-    expect refusal("A,2027-01-08T06:00Z,9998-12-31T23:59Z,{journey}")
-      == "2 journey_home out_of_range"
-  }
+  not_a_time = "must be a time with its offset, such as 2027-01-08T06:30+01:00"
+  out_of_range = "must stay within the years 1 to 9998"
+  not_minutes = "must be a whole number of minutes, 0 or more"
+  (row, reason) = each(
+    (" ,2027-01-08T06:00Z,2027-01-08T07:00Z,0", "pilot can't be blank"),
+    ("\u{200b},2027-01-08T06:00Z,2027-01-08T07:00Z,0", "pilot can't be blank"),
+    ("A,2027-01-08T06:00,2027-01-08T07:00Z,0", "start {not_a_time}"),
+    ("A,2027-01-08T06:00Z,2027-02-30T07:00Z,0", "end {not_a_time}"),
+    ("A,2027-01-08T06:00:01Z,2027-01-08T07:00Z,0", "start must be on a whole minute"),
+    ("A,2027-01-08T06:00Z,2027-01-08T07:00+01:00,0", "end must be after start"),
+    ("A,0000-12-31T23:59Z,2027-01-08T07:00Z,0", "start {out_of_range}"),
+    ("A,2027-01-08T06:00Z,2027-01-08T07:00Z,", "journey_home {not_minutes}"),
+    ("A,2027-01-08T06:00Z,2027-01-08T07:00Z,-1", "journey_home {not_minutes}"),
+    ("A,2027-01-08T06:00Z,2027-01-08T07:00Z,1.5", "journey_home {not_minutes}"),
+    ("A,2027-01-08T06:00Z,9998-12-31T23:59Z,1", "journey_home {out_of_range}"),
+    ("A,2027-01-08T06:00Z,9998-12-31T23:59Z,9223372036854775807", "journey_home {out_of_range}"),
+  )
+  expect refusal(header + row) == "line 2: {reason}"
 }

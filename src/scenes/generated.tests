@@ -4,13 +4,13 @@ import server/scenarios { CommandResult, run_command }
 import ../jobs { Job, Roster, new_job_line }
 import ../model
 import ../model_report { expected_report, expected_starts, local_time, offset_text }
-import ../records { WrittenTime }
 import ../rest_rules { Rules }
 import ../samples {
   DrawnJob, DrawnRules, Nudge, StartHour, days_of_jobs, job_between, jobs_of, likely_new_job,
   likely_rules, month_of_jobs, moved_to, rules_of, shifted,
 }
 import ../spans { UtcOffset }
+import ../times { WrittenTime }
 import ./tool { from_too_late, header, no_records, refused, with_tool }
 
 const usual = Rules {}
