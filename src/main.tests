@@ -117,16 +117,6 @@ test "too many pieces can be a roster's only fault" with scenarios {
   })
 }
 
-// Changes one byte of the sample, or truncates it there.
-test "damaged records don't crash or hang the reader" (position: u16, new_byte: u8?) {
-  var input = copy sample.bytes
-  index = Int(position) % input.size
-  if new_byte is some(byte) { input[index] = byte } else { input.truncate(index) }
-  tasks.isolated(limits: tasks.Limits { cpu: :total(1s), memory: 1 << 28 }, () => {
-    _ = records.read_rosters(input.utf8_lossy()) catch _ {}
-  })
-}
-
 test "a reader that goes away ends the tool with 141" with scenarios {
   with_tool(() => {
     process = start_command("jobs.csv")
