@@ -6,7 +6,6 @@ import ./names { Name }
 import ./times { RecordMinute }
 
 const columns: [Str; 4] = ["pilot", "start", "end", "journey_home"]
-const semicolons = "cells need commas between them, not semicolons"
 
 data Record { pilot: Text, job: Job }
 
@@ -33,9 +32,11 @@ fn column_refusal(line: Size, column: Str, message: Str) -> Refusal {
 pub fn read_rosters(text: Str, needs_records: Bool = false) -> List<Roster> {
   claim if succeeds and needs_records { not result.is_empty() }
 
+  refuse_semicolons(text)
+
   // A named_reader would refuse two columns of one name, even if both are to be ignored.
   var reader = csv.reader(text, ',')
-  headings = read_header(edit reader, text)
+  headings = read_header(edit reader)
   header_line = reader.line
 
   var by_pilot = Map<names.Key, List<Record>>(), spellings = Map<Text, Name>()
@@ -68,23 +69,8 @@ fn looks_like_ditto(cell: Str) -> Bool {
   cell.has('\n') and (cell[0] is ',' | '\n' or cell.starts_with("\r\n"))
 }
 
-fn read_header(edit reader: csv.Reader, text: Str) -> List<Text> {
-  headings = read_headings(edit reader) catch csv.ParseError(invalid) {
-    // Quoted cells with semicolons between them aren't even valid CSV.
-    var by_semicolons = csv.reader(text, ';')
-    cells = read_headings(edit by_semicolons) catch _ { fail invalid }
-    if columns.any(column => cells.has(column)) {
-      fail Refusal { line: by_semicolons.line, reason: semicolons }
-    }
-
-    fail invalid
-  }
-
-  parts = headings.flat_map(heading => heading.split(';').map(part => part.trim()))
-  if columns.any(column => parts.has(column) and not headings.has(column)) {
-    fail Refusal { line: reader.line, reason: semicolons }
-  }
-
+fn read_header(edit reader: csv.Reader) -> List<Text> {
+  headings = read_headings(edit reader)
   for column in columns {
     count = headings.count(heading => heading == column)
     if count == 0 {
@@ -97,6 +83,23 @@ fn read_header(edit reader: csv.Reader, text: Str) -> List<Text> {
   }
 
   headings
+}
+
+// Fails if the header has a column that would only be found by splitting it at semicolons.
+fn refuse_semicolons(text: Str) {
+  var reader = csv.reader(text, ','), headings = List<Text>()
+  parts = {
+    headings = read_headings(edit reader)
+    headings.flat_map(heading => heading.split(';').map(part => "{part.trim()}"))
+  } catch csv.ParseError(_) {
+    // Quoted cells with semicolons between them aren't even valid CSV.
+    reader = csv.reader(text, ';')
+    read_headings(edit reader) catch _ { return }
+  }
+
+  if columns.any(column => parts.has(column) and not headings.has(column)) {
+    fail Refusal { line: reader.line, reason: "cells need commas between them, not semicolons" }
+  }
 }
 
 fn read_headings(edit reader: csv.Reader) -> List<Text> {
