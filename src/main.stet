@@ -3,88 +3,16 @@ import cli
 import io
 import system
 import tasks
-import unicode
 import ./availability { Availability }
 import ./comparison { Comparison }
 import ./daily { WrongDay }
-import ./jobs { Job, Roster, new_job_line }
+import ./jobs { Job, Roster }
+import ./options { BadOptions, Options }
 import ./periods { WrongPeriods }
 import ./records
 import ./report
-import ./rest_rules { Positive, Rules }
-import ./spans { DayMinutes, Minute, minutes_per_day }
-import ./times { WrittenTime }
-
-const usual = Rules {}
-
-type JobMinutes = Int where 1 <= it <= minutes_per_day
-
-// Lists the pilots' rosters that the daily rest check and the rolling one judge differently. Given
-// a new job, it says instead who can take it, and when.
-data Options {
-  file: cli.File?,  // CSV with the columns pilot, start, end and journey_home
-  all: Bool,  // also list the rosters that the checks agree on
-  from: Text?,  // leave out the breaches and days that are over by this time
-  min_rest: DayMinutes = usual.min_rest,  // the rest that a day needs
-  min_unbroken: DayMinutes = usual.min_unbroken,  // how long one piece of it has to be
-  max_pieces: Positive = usual.max_pieces,  // how many pieces it may come in
-  min_gap: Positive = usual.min_gap,  // the shortest gap that counts as rest
-  job_at: Text?,  // when a new job is wanted, such as 2027-01-08T06:30+01:00
-  job_minutes: JobMinutes?,  // its time on the ship
-  job_home: DayMinutes?,  // the minutes of its journey home
-  why: Bool,  // give the reason for each pilot who can't start it on time
-}
-
-Options is cli.Cli {
-  file as "FILE",
-  from as "--from TIME",
-  min_rest as "--min-rest MINUTES",
-  min_unbroken as "--min-unbroken MINUTES",
-  min_gap as "--min-gap MINUTES",
-  job_at as "--job-at TIME"
-}
-
-// Returns the time that the comparison begins at, if any.
-fn Options.from_minute(self) -> Minute? {
-  time = try @from
-  if @job_at is not none or @job_minutes is not none or @job_home is not none or @why {
-    fail Failure.bad_input("--from can't go with --job-at, --job-minutes, --job-home or --why")
-  }
-
-  read_time("--from", time).minute
-}
-
-// Returns the job that the options describe, if any.
-fn Options.new_job(self) -> Job? {
-  if @job_at is none and @job_minutes is none and @job_home is none {
-    if @why {
-      fail Failure.bad_input("--why needs --job-at, --job-minutes and --job-home")
-    }
-
-    return none
-  }
-
-  if @all {
-    fail Failure.bad_input("--all can't go with --job-at, --job-minutes or --job-home")
-  }
-
-  time = @job_at else fail missing("--job-at")
-  on_ship = @job_minutes else fail missing("--job-minutes")
-  journey = @job_home else fail missing("--job-home")
-  WrittenTime { minute: start, utc_offset } = read_time("--job-at", time)
-  off_ship = start + on_ship
-  Job { line: new_job_line, start, off_ship, home: off_ship + journey, utc_offset }
-}
-
-fn read_time(option: Str, time: Str) -> WrittenTime {
-  times.parse(unicode.trim(time)) catch problem {
-    fail Failure.bad_input("{option} {problem.message}")
-  }
-}
-
-fn missing(option: Str) -> Failure {
-  :bad_input("{option} is missing: a new job needs --job-at, --job-minutes and --job-home")
-}
+import ./rest_rules { Rules }
+import ./spans { Minute, minutes_per_day }
 
 fn not_utf8(input: [u8]) -> Failure {
   first_bad = input.find_invalid_utf8() else panic("the input isn't UTF-8")
@@ -105,26 +33,22 @@ fn run(options: Options) -> Bool {
   // Nor is there if a record is refused.
   claim if records.read_rosters failed _ { fails and io.with_stdout never called }
 
-  Options { min_rest, min_unbroken, max_pieces, min_gap, .. } = options
-  rules = Rules { min_rest, min_unbroken, max_pieces, min_gap }
-  from = options.from_minute()
-  new_job = options.new_job()
+  wanted = options.report()
 
   input = io.reader_or_stdin(options.file?.path()).read_all() catch e {
     fail Failure.bad_input("{e}")
   }
 
   text = input.utf8() else fail not_utf8(input)
-  rosters = records.read_rosters(text, needs_records: new_job is none) catch e {
+  rosters = records.read_rosters(text, needs_records: wanted is :comparison(_, _)) catch e {
     fail Failure.bad_input("{e}")
   }
 
-  if from is some(time) { refuse_if_too_late(time, rosters) }
+  if wanted is :comparison(some(time), _) { refuse_if_too_late(time, rosters) }
   {
-    if new_job is some(job) {
-      offer(job, rosters, rules, options.why)
-    } else {
-      compare(rosters, rules, from, options.all)
+    match wanted {
+      :comparison(from, lists_all) => compare(rosters, options.rules(), from, lists_all)
+      :starts(new_job, explains) => offer(new_job, rosters, options.rules(), explains)
     }
   } catch failure {
     fail Failure.unfinished(match failure {
@@ -177,6 +101,7 @@ fn main() -> u8 {
   // A call of the C module panics if it crashes, or if a period that it returns has no length.
   is_yes = tasks.isolated(() => run(options)) catch failure {
     return match failure {
+      BadOptions(bad) => report_error(2, bad.message)
       Failure(:bad_input(message)) => report_error(2, message)
       Failure(:unfinished(message)) => report_error(3, message)
       tasks.StopReport(stop) => report_error(3, "couldn't finish: {stop}")
