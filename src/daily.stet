@@ -7,6 +7,10 @@ import ./timesheet { Timesheet }
 
 pub data WrongDay {}
 
+pub WrongDay is Shown {
+  fn text(self) -> Text { "the C module's daily check doesn't match the records" }
+}
+
 // It's a calendar day on the clock of a job that has a minute on the ship in it.
 spec fn is_judged(day: ShortDay, jobs: [Job]) -> Bool {
   (day.midnight + day.utc_offset) % (24 * 60) == 0 and any job in jobs {

@@ -9,19 +9,13 @@ import ./daily { WrongDay }
 import ./jobs { Job, Roster }
 import ./options { BadOptions, Options }
 import ./periods { WrongPeriods }
-import ./records
+import ./records { Records }
 import ./report
 import ./rest_rules { Rules }
 import ./spans { Minute, minutes_per_day }
 
-fn not_utf8(input: [u8]) -> Failure {
-  first_bad = input.find_invalid_utf8() else panic("the input isn't UTF-8")
-  line = input[..first_bad].count(byte => byte == '\n') + 1
-  :bad_input("line {line}: the records aren't in UTF-8")
-}
-
-// The ways that a run can end without a verdict. Each holds the message for the user.
-type Failure = bad_input(Text) | unfinished(Text)
+// The records can't be read, or leave nothing to judge.
+data BadInput { message: Text }
 
 // Returns whether every roster passes the rolling check or, given a new job, whether anyone can
 // start it on time.
@@ -31,44 +25,43 @@ fn run(options: Options) -> Bool {
   claim if Availability.of failed _ { fails and io.with_stdout never called }
 
   // Nor is there if a record is refused.
-  claim if records.read_rosters failed _ { fails and io.with_stdout never called }
+  claim if Records.read failed _ { fails and io.with_stdout never called }
 
   wanted = options.report()
-
-  input = io.reader_or_stdin(options.file?.path()).read_all() catch e {
-    fail Failure.bad_input("{e}")
-  }
-
-  text = input.utf8() else fail not_utf8(input)
-  rosters = records.read_rosters(text, needs_records: wanted is :comparison(_, _)) catch e {
-    fail Failure.bad_input("{e}")
-  }
-
-  if wanted is :comparison(some(time), _) { refuse_if_too_late(time, rosters) }
-  {
-    match wanted {
-      :comparison(from, lists_all) => compare(rosters, options.rules(), from, lists_all)
-      :starts(new_job, explains) => offer(new_job, rosters, options.rules(), explains)
+  records = read_records(options.file)
+  match wanted {
+    :comparison(from, lists_all) => {
+      refuse_if_nothing_to_judge(records, from)
+      compare(records.rosters, options.rules(), from, lists_all)
     }
-  } catch failure {
-    fail Failure.unfinished(match failure {
-      WrongPeriods(_) => "the C module's duty periods don't match the records"
-      WrongDay(_) => "the C module's daily check doesn't match the records"
-      io.Error(e) => "the output is incomplete: {e.text()}"
-    })
+    :starts(new_job, explains) => offer(new_job, records.rosters, options.rules(), explains)
   }
 }
 
-fn refuse_if_too_late(from: Minute, rosters: [Roster]) {
-  claim succeeds == is_within_reach(from, rosters)
-
-  if rosters.all(roster => roster.jobs.all(job => from - job.home > minutes_per_day)) {
-    fail Failure.bad_input("--from is more than 24 hours after the last time that anyone gets home")
+fn read_records(file: cli.File?) -> Records {
+  Records.read(io.reader_or_stdin(file?.path()).read_all()) catch e {
+    fail BadInput { message: "{e}" }
   }
 }
 
-// Whether the time is no more than 24 hours after someone gets home.
-spec fn is_within_reach(time: Int, rosters: [Roster]) -> Bool {
+fn refuse_if_nothing_to_judge(records: Records, from: Minute?) {
+  claim succeeds == has_work_to_judge(records.rosters, from)
+
+  if records.rosters.is_empty() {
+    fail BadInput { message: "line {records.header_line}: there are no records after the header" }
+  }
+
+  time = from else return
+  if records.rosters.all(roster => roster.jobs.all(job => time - job.home > minutes_per_day)) {
+    fail BadInput {
+      message: "--from is more than 24 hours after the last time that anyone gets home",
+    }
+  }
+}
+
+// There's a roster, and any `from` is no more than 24 hours after someone gets home.
+spec fn has_work_to_judge(rosters: [Roster], from: Minute?) -> Bool {
+  time = from else return rosters.size > 0
   any roster in rosters {
     any job in roster.jobs { time <= job.home + 24 * 60 }
   }
@@ -76,8 +69,7 @@ spec fn is_within_reach(time: Int, rosters: [Roster]) -> Bool {
 
 fn compare(rosters: [Roster], rules: Rules, from: Minute?, lists_all: Bool) -> Bool {
   // A comparison that had no work to judge would look like a clean one.
-  proved require not rosters.is_empty()
-  proved require if from is some(time) { is_within_reach(time, rosters) }
+  proved require has_work_to_judge(rosters, from)
 
   comparisons = rosters.map(roster => Comparison.of(roster, rules, from))
   io.with_stdout(print => report.write(comparisons, rules, lists_all, piece => print(piece)))
@@ -102,8 +94,10 @@ fn main() -> u8 {
   is_yes = tasks.isolated(() => run(options)) catch failure {
     return match failure {
       BadOptions(bad) => report_error(2, bad.message)
-      Failure(:bad_input(message)) => report_error(2, message)
-      Failure(:unfinished(message)) => report_error(3, message)
+      BadInput(bad) => report_error(2, bad.message)
+      WrongPeriods(wrong) => report_error(3, wrong.text())
+      WrongDay(wrong) => report_error(3, wrong.text())
+      io.Error(e) => report_error(3, "the output is incomplete: {e.text()}")
       tasks.StopReport(stop) => report_error(3, "couldn't finish: {stop}")
     }
   }

@@ -37,6 +37,10 @@ pub spec fn Periods.are_of(self, jobs: [Job]) -> Bool {
 
 pub data WrongPeriods {}
 
+pub WrongPeriods is Shown {
+  fn text(self) -> Text { "the C module's duty periods don't match the records" }
+}
+
 // Each job's journey home is part of its period.
 pub fn Periods.build(jobs: [Job]) -> Periods {
   claim if succeeds { result.are_of(jobs) }

@@ -7,6 +7,9 @@ import ./times { RecordMinute }
 
 const columns: [Str; 4] = ["pilot", "start", "end", "journey_home"]
 
+// The rosters are in the order in which their pilots first appear.
+pub data Records { header_line: Size, rosters: List<Roster> }
+
 data Record { pilot: Text, job: Job }
 
 // What can be wrong with a cell, besides how a time is written.
@@ -28,10 +31,8 @@ fn column_refusal(line: Size, column: Str, message: Str) -> Refusal {
   Refusal { line, reason: "{column} {message}" }
 }
 
-// Returns the rosters in the order in which their pilots first appear.
-pub fn read_rosters(text: Str, needs_records: Bool = false) -> List<Roster> {
-  claim if succeeds and needs_records { not result.is_empty() }
-
+pub fn Records.read(input: [u8]) -> Records {
+  text = input.utf8() else fail not_utf8(input)
   refuse_semicolons(text)
 
   // A named_reader would refuse two columns of one name, even if both are to be ignored.
@@ -45,11 +46,13 @@ pub fn read_rosters(text: Str, needs_records: Bool = false) -> List<Roster> {
     by_pilot.get_or_insert(key, []).push(record)
   }
 
-  if needs_records and by_pilot.is_empty() {
-    fail Refusal { line: header_line, reason: "there are no records after the header" }
-  }
+  Records { header_line, rosters: by_pilot.map((_, records) => roster_of(records)) }
+}
 
-  by_pilot.map((_, records) => roster_of(records))
+fn not_utf8(input: [u8]) -> Refusal {
+  first_bad = input.find_invalid_utf8() else panic("the input isn't UTF-8")
+  line = input[..first_bad].count(byte => byte == '\n') + 1
+  Refusal { line, reason: "the records aren't in UTF-8" }
 }
 
 // Returns false if no rows are left.

@@ -4,6 +4,8 @@ import tasks
 const sample: Str = embed "../test/jobs.csv"
 pub const header = "pilot,start,end,journey_home\n"
 
+fn read_rosters(text: Str) -> List<Roster> { Records.read(text).rosters }
+
 pub fn read_rows(rows: [Str]) -> List<Roster> { read_rosters(header + rows.join("\n")) }
 
 // Returns the message that the text is refused with, or else "accepted".
