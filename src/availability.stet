@@ -1,5 +1,5 @@
 // Says when each pilot could take a new job, and who should be asked first.
-import ./comparison { Finding }
+import ./findings { Finding }
 import ./jobs { Job, Roster, is_free }
 import ./periods { Periods }
 import ./rest_rules { Rules }
@@ -86,7 +86,7 @@ fn find_obstacle(jobs: [Job], periods: Periods, new_job: Job, rules: Rules) -> O
   breaches = rolling.find_breaches(periods.with_duty(wanted), rules)
   first = breaches.first_where(breach => breach.window.end > wanted.start)
     else panic("a spell of work with a failing day has a breach")
-  :breach(comparison.with_duty(first, Timesheet.of(jobs + [new_job])))
+  :breach(Finding.of(first, Timesheet.of(jobs + [new_job])))
 }
 
 // How many minutes late the first start is, or none if there's no start.

@@ -1,5 +1,6 @@
 import random
 import ./samples { likely_rules, month_of_jobs, on_clock }
+import ./spans { UtcOffset }
 
 test "as a month fills with work, the rolling check fails first and goes on failing" (
   seed: u64,

@@ -3,7 +3,8 @@ import printf
 import unicode
 import zone
 import ./availability { Availability }
-import ./comparison { Comparison, Finding }
+import ./comparison { Comparison }
+import ./findings { Finding }
 import ./jobs { Job, new_job_line }
 import ./rest_rules { Fault, Rules }
 import ./spans { Minute, Span, UtcOffset }
