@@ -23,8 +23,12 @@ spec fn Obstacle.is_real(self, jobs: [Job], new_job: Job, rules: Rules) -> Bool 
   }
 }
 
+// How a pilot's first start compares with the time that the job is wanted.
+pub type Timing = on_time | late(minutes: Int) | no_start
+
 pub data Availability {
   pilot: Text,
+  timing: Timing,
   starts: List<Span>,   // each unbroken run of allowed starts, in order of time
   home_since: Minute?,  // the end of the last duty before the first start
   obstacle: Obstacle?,  // only if it was asked for
@@ -66,14 +70,19 @@ pub fn Availability.of(roster: Roster, new_job: Job, rules: Rules, explains: Boo
     none
   }
 
-  is_on_time = starts.first()?.start == new_job.start
-  obstacle = if explains and not is_on_time {
+  timing = timing_of(starts, new_job.start)
+  obstacle = if explains and timing is not :on_time {
     find_obstacle(roster.jobs, periods, new_job, rules)
   } else {
     none
   }
 
-  Availability { pilot: roster.pilot, starts, home_since, obstacle }
+  Availability { pilot: roster.pilot, timing, starts, home_since, obstacle }
+}
+
+fn timing_of(starts: [Span], wanted: Minute) -> Timing {
+  first = starts.first() else return :no_start
+  if first.start == wanted { :on_time } else { :late(first.start - wanted) }
 }
 
 fn find_obstacle(jobs: [Job], periods: Periods, new_job: Job, rules: Rules) -> Obstacle {
@@ -87,11 +96,6 @@ fn find_obstacle(jobs: [Job], periods: Periods, new_job: Job, rules: Rules) -> O
   first = breaches.first_where(breach => breach.window.end > wanted.start)
     else panic("a spell of work with a failing day has a breach")
   :breach(Finding.of(first, Timesheet.of(jobs + [new_job])))
-}
-
-// How many minutes late the first start is, or none if there's no start.
-pub fn Availability.delay(self, new_job: Job) -> Int? {
-  @starts.first().map(run => run.start - new_job.start)
 }
 
 // The soonest comes first, and then whoever has been home longest. Other ties keep their order.

@@ -72,7 +72,10 @@ fn compare(rosters: [Roster], rules: Rules, from: Minute?, lists_all: Bool) -> B
   proved require has_work_to_judge(rosters, from)
 
   comparisons = rosters.map(roster => Comparison.of(roster, rules, from))
-  io.with_stdout(print => report.write(comparisons, rules, lists_all, piece => print(piece)))
+  io.with_stdout(print => {
+    report.write_comparison(comparisons, rules, lists_all, piece => print(piece))
+  })
+
   comparisons.all(roster => roster.passes_rolling())
 }
 
@@ -80,7 +83,7 @@ fn offer(new_job: Job, rosters: [Roster], rules: Rules, explains: Bool) -> Bool 
   answers = rosters.map(roster => Availability.of(roster, new_job, rules, explains))
   pilots = availability.in_calling_order(answers)
   io.with_stdout(print => report.write_starts(pilots, new_job, rules, piece => print(piece)))
-  pilots.any(pilot => pilot.delay(new_job) == 0)
+  pilots.any(pilot => pilot.timing is :on_time)
 }
 
 fn report_error(exit_code: u8, message: Str) -> u8 {

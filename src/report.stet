@@ -11,7 +11,12 @@ import ./spans { Minute, Span, UtcOffset }
 
 // Lists the rosters that the two checks judge differently, or every roster, and then counts them.
 // It's passed to `add` in pieces, since it can be many times the size of the records.
-pub fn write<E>(comparisons: [Comparison], rules: Rules, lists_all: Bool, add: fn(Str) fails E) {
+pub fn write_comparison<E>(
+  comparisons: [Comparison],
+  rules: Rules,
+  lists_all: Bool,
+  add: fn(Str) fails E,
+) {
   for roster in comparisons {
     if not (lists_all or roster.differs()) { continue }
     add(verdicts_text(roster, rules))
@@ -58,18 +63,18 @@ pub fn write_starts<E>(pilots: [Availability], new_job: Job, rules: Rules, add: 
   add("Job of {on_ship} min and {journey} min home, wanted at {wanted}\n")
   for pilot in pilots { add(starts_text(pilot, new_job, rules)) }
 
-  on_time = pilots.count(pilot => pilot.delay(new_job) == 0)
-  unable = pilots.count(pilot => pilot.starts.is_empty())
-  late = pilots.size - on_time - unable
+  on_time = pilots.count(pilot => pilot.timing is :on_time)
+  late = pilots.count(pilot => pilot.timing is :late(_))
+  unable = pilots.count(pilot => pilot.timing is :no_start)
   all = count_text(pilots.size, "pilot")
   add("{all}: {on_time} on time, {late} late, {unable} not within 24 hours\n")
 }
 
 fn starts_text(pilot: Availability, new_job: Job, rules: Rules) -> Text {
-  answer = match pilot.delay(new_job) {
-    some(0) => "can start on time"
-    some(delay) => "can start {delay} min late"
-    none => "can't start within 24 hours"
+  answer = match pilot.timing {
+    :on_time => "can start on time"
+    :late(minutes) => "can start {minutes} min late"
+    :no_start => "can't start within 24 hours"
   }
 
   var text = "{printf.replace_control_chars(pilot.pilot)}: {answer}\n"

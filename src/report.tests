@@ -10,7 +10,7 @@ fn judged(pilot: Str, jobs: [Job]) -> Comparison {
 
 fn render(comparisons: [Comparison], rules: Rules, lists_all: Bool) -> Text {
   var text = ""
-  write(comparisons, rules, lists_all, piece => text.add(piece))
+  write_comparison(comparisons, rules, lists_all, piece => text.add(piece))
   text
 }
 
