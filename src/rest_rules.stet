@@ -64,11 +64,15 @@ pub fn Rules.faults(self, pieces: [Size]) -> List<Fault> {
   proof one_piece_is_the_longest(pieces)
   in_allowed_pieces = sum_of_longest(pieces, @max_pieces)
 
-  var faults = List<Fault>()
-  if total < @min_rest { faults.push(:too_little_rest(total)) }
+  var faults = @faults_of_total(total)
   if longest < @min_unbroken { faults.push(:no_long_rest(longest)) }
   if in_allowed_pieces < @min_rest <= total { faults.push(:too_many_pieces(in_allowed_pieces)) }
   faults
+}
+
+// Judges just the total, which is all that's asked of a day that ends during a rest.
+pub fn Rules.faults_of_total(self, total: Int) -> List<Fault> {
+  if total < @min_rest { [:too_little_rest(total)] } else { [] }
 }
 
 fn sum_of_longest(pieces: [Size], count: Positive) -> Int {

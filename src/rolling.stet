@@ -88,7 +88,7 @@ pub fn find_breaches(periods: Periods, rules: Rules) -> List<Breach> {
 
     if not has_rest_before(periods, at + 1, rules.min_gap) { continue }
     proof windows.rest_ends_the_spell(periods.spans, rules.min_gap, at)
-    if judge_day(periods, at, rules) is some(breach) { breaches.push(breach) }
+    if judge_day(periods, periods.spans[at].end, rules) is some(breach) { breaches.push(breach) }
   }
 
   prove every end: Int {
@@ -156,26 +156,6 @@ pub fn find_remaining_breaches(periods: Periods, rules: Rules, from: Minute?) ->
   [breaches.last() else panic("a roster with a failing day has a breach")]
 }
 
-// Judges the day that ends with the period at `last`.
-fn judge_day(periods: Periods, last: Size, rules: Rules) -> Breach? {
-  require last < periods.spans.size
-  claim (result is none) == day_passes(periods.spans, rules, periods.spans[last].end)
-  claim if result is some(breach) { breach.is_real(periods.spans, rules) }
-
-  end = periods.spans[last].end
-  window = Span { start: end - minutes_per_day, end }
-  rests = rests_in(periods, window, rules.min_gap)
-  faults = rules.faults(rests.map(rest => rest.length()))
-
-  spec pieces = windows.pieces(periods.spans, rules.min_gap, window.start, end)
-  proof rest_rules.empty_pieces_are_ignored(pieces, 1)
-  proof rest_rules.empty_pieces_are_ignored(pieces, rules.max_pieces)
-
-  // The day ends on duty, so all of the rules apply to it.
-  prove not is_resting(periods.spans, rules.min_gap, end - 1)
-  if faults.is_empty() { none } else { Breach { window, rests, faults } }
-}
-
 // Of the days that hold a minute of `duty`, returns the end of one that breaks a rule. `duty` has
 // to be part of a period. The day that ends at `suspect` is tried first, which only saves time.
 pub fn find_failing_day(
@@ -224,18 +204,30 @@ pub fn find_failing_day(
   none
 }
 
-// Judges the day that ends at this minute, on duty or not.
 pub fn passes_day(periods: Periods, end: Minute, rules: Rules) -> Bool {
   claim result == day_passes(periods.spans, rules, end)
 
-  rests = rests_in(periods, Span { start: end - minutes_per_day, end }, rules.min_gap)
+  judge_day(periods, end, rules) is none
+}
+
+// Judges the day that ends at this minute, on duty or not.
+fn judge_day(periods: Periods, end: Minute, rules: Rules) -> Breach? {
+  claim (result is none) == day_passes(periods.spans, rules, end)
+  claim if result is some(breach) and is_covered(periods.spans, end - 1) {
+    breach.window.end == end and breach.is_real(periods.spans, rules)
+  }
+
+  window = Span { start: end - minutes_per_day, end }
+  rests = rests_in(periods, window, rules.min_gap)
   pieces = rests.map(rest => rest.length())
   ends_in_rest = rests.last() is some(last) and last.end == end
+  faults = if ends_in_rest { rules.faults_of_total(pieces.sum()) } else { rules.faults(pieces) }
 
-  spec all_pieces = windows.pieces(periods.spans, rules.min_gap, end - 24 * 60, end)
+  spec all_pieces = windows.pieces(periods.spans, rules.min_gap, window.start, end)
   proof rest_rules.empty_pieces_are_ignored(all_pieces, 1)
   proof rest_rules.empty_pieces_are_ignored(all_pieces, rules.max_pieces)
-  if ends_in_rest { pieces.sum() >= rules.min_rest } else { rules.faults(pieces).is_empty() }
+  prove ends_in_rest == is_resting(periods.spans, rules.min_gap, end - 1)
+  if faults.is_empty() { none } else { Breach { window, rests, faults } }
 }
 
 // The time before the first period and after the last is taken to be rest.
