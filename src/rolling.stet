@@ -1,8 +1,12 @@
 // The new check, of every rolling day.
 //
-// It only has to try the days that end just as a rest begins. Until then the pilot gains no rest,
-// so each window has no more than the one before. And from then on, each window gains a minute at
-// its end for any that it loses at its start.
+// For a whole roster, it only has to try the days that end just as a rest begins. Until then the
+// pilot gains no rest, so each window has no more than the one before. And from then on, each
+// window gains a minute at its end for any that it loses at its start.
+//
+// A range of days can be cut partway through a rest or a spell of work. So with `from` it also
+// tries the first day that ends after that time, and for a new job, the last day that holds a
+// minute of it. proofs/windows.stet shows that those are enough.
 import ./periods { Periods, have_gaps, is_covered }
 import ./rest_rules { Fault, Rules }
 import ./spans { Minute, Span, is_after, minutes_per_day }
@@ -70,9 +74,9 @@ pub fn find_breaches(periods: Periods, rules: Rules) -> List<Breach> {
   claim every breach in result { breach.is_real(periods.spans, rules) }
   claim are_one_for_each_bad_spell(result, periods.spans, rules, none)
 
+  proof windows.rests_end_the_spells(periods.spans, rules.min_gap)
   var breaches = List<Breach>()
   for at in 0..periods.spans.size {
-    invariant if breaches.is_empty() { windows.pass_before_rests(periods.spans, rules, at) }
     invariant every i, breach in breaches {
       at > 0
         and breach.window.end <= periods.spans[at - 1].end
@@ -87,14 +91,13 @@ pub fn find_breaches(periods: Periods, rules: Rules) -> List<Breach> {
     }
 
     if not has_rest_before(periods, at + 1, rules.min_gap) { continue }
-    proof windows.rest_ends_the_spell(periods.spans, rules.min_gap, at)
     if judge_day(periods, periods.spans[at].end, rules) is some(breach) { breaches.push(breach) }
   }
 
   prove every end: Int {
     if breaches.is_empty() { day_passes(periods.spans, rules, end) }
   } by {
-    windows.every_day_passes(periods.spans, rules, end)
+    windows.key_days_decide(periods.spans, rules, none, none, end)
   }
 
   prove every day_end: Int {
@@ -136,18 +139,12 @@ pub fn find_remaining_breaches(periods: Periods, rules: Rules, from: Minute?) ->
   later = breaches.filter(breach => breach.window.end > time)
   if not later.is_empty() { return later }
   if passes_day(periods, time + 1, rules) {
-    prove every at, span in periods.spans {
-      if time < span.end and windows.is_rest_gap(periods.spans, rules.min_gap, at + 1) {
-        day_passes(periods.spans, rules, span.end)
-      }
-    } by {
-      windows.rest_ends_the_spell(periods.spans, rules.min_gap, at)
-    }
-
+    proof windows.rests_end_the_spells(periods.spans, rules.min_gap)
+    prove windows.pass_before_rests(periods.spans, rules, from, none)
     prove every end: Int {
       if end > time { day_passes(periods.spans, rules, end) }
     } by {
-      windows.later_day_passes(periods.spans, rules, time, end)
+      windows.key_days_decide(periods.spans, rules, from, none, end)
     }
 
     return []
@@ -179,10 +176,8 @@ pub fn find_failing_day(
   }
 
   for at in spans.partition_point(span => span.end <= duty.start)..spans.size {
-    invariant every done, span in spans[..at] {
-      if duty.start < span.end and windows.is_rest_gap(spans, rules.min_gap, done + 1) {
-        day_passes(spans, rules, span.end)
-      }
+    invariant if at > 0 {
+      windows.pass_before_rests(spans, rules, duty.start, spans[at - 1].end)
     }
 
     end = spans[at].end
@@ -198,7 +193,7 @@ pub fn find_failing_day(
   prove every end in duty.start + 1..last_end + 1 {
     if is_covered(spans, duty.start) { day_passes(spans, rules, end) }
   } by {
-    windows.day_between_passes(spans, rules, duty.start, last_end, end)
+    windows.key_days_decide(spans, rules, duty.start, last_end, end)
   }
 
   none
