@@ -74,7 +74,6 @@ pub fn find_breaches(periods: Periods, rules: Rules) -> List<Breach> {
   claim every breach in result { breach.is_real(periods.spans, rules) }
   claim are_one_for_each_bad_spell(result, periods.spans, rules, none)
 
-  proof windows.rests_end_the_spells(periods.spans, rules.min_gap)
   var breaches = List<Breach>()
   for at in 0..periods.spans.size {
     invariant every i, breach in breaches {
@@ -176,6 +175,7 @@ pub fn find_failing_day(
   }
 
   for at in spans.partition_point(span => span.end <= duty.start)..spans.size {
+    // The key days so far have all passed.
     invariant if at > 0 {
       windows.pass_before_rests(spans, rules, duty.start, spans[at - 1].end)
     }

@@ -3,7 +3,7 @@
 part of windows
 
 spec fn is_in_range(end: Int, from: Minute?, last_end: Minute?) -> Bool {
-  is_after(end, from) and (if last_end is some(last) { end <= last } else { true })
+  is_after(end, from) and if last_end is some(last) { end <= last }
 }
 
 // The days in the range pass that end just as a rest begins.
@@ -23,11 +23,9 @@ pub spec fn pass_before_rests(
 // So does the range's last day, and its first if that ends during a rest.
 spec fn key_days_pass(spans: [Span], rules: Rules, from: Minute?, last_end: Minute?) -> Bool {
   pass_before_rests(spans, rules, from, last_end)
-    and (if last_end is some(last) { day_passes(spans, rules, last) } else { true })
+    and (if last_end is some(last) { day_passes(spans, rules, last) })
     and (if from is some(time) and is_resting(spans, rules.min_gap, time) {
       day_passes(spans, rules, time + 1)
-    } else {
-      true
     })
 }
 
