@@ -1,5 +1,5 @@
 #!/bin/sh
-# Runs the built program, $PROGRAM, and its C module on the sample in README.md.
+# Runs the built program, $PROGRAM, and its C module on the sample in jobs.csv.
 set -eu
 here=$(dirname "$0")
 
