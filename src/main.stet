@@ -28,7 +28,7 @@ fn run(options: Options) -> Bool {
   claim if Records.read failed _ { fails and io.with_stdout never called }
 
   wanted = options.report()
-  records = read_records(options.file)
+  records = read_records(options.file?.path())
   match wanted {
     :comparison(from, lists_all) => {
       refuse_if_nothing_to_judge(records, from)
@@ -38,10 +38,8 @@ fn run(options: Options) -> Bool {
   }
 }
 
-fn read_records(file: cli.File?) -> Records {
-  Records.read(io.reader_or_stdin(file?.path()).read_all()) catch e {
-    fail BadInput { message: "{e}" }
-  }
+fn read_records(path: Path?) -> Records {
+  Records.read(io.reader_or_stdin(path).read_all()) catch e { fail BadInput { message: "{e}" } }
 }
 
 fn refuse_if_nothing_to_judge(records: Records, from: Minute?) {
