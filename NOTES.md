@@ -33,7 +33,8 @@ These are the ones that neither SPEC.md nor README.md gives.
 - Invisible characters make no difference to a name, and nor does the form of a letter or a decimal
   digit, such as full width, `Ⓐ` or `②`. Any script will do, and I, i, İ and ı are one letter.
 - `ʻ` and `ʼ` (U+02BB, U+02BC) are punctuation. A sign for several letters, such as `™` or `№`, is a
-  symbol. `/`, `&` and `+` are refused in any form: full width, small, raised, or in a sign like `℅`.
+  symbol. `/`, `&` and `+` are refused in any form: full width, small, raised, or in a sign such
+  as `℅`.
 - Between two digits, spaces aside, each punctuation mark or symbol counts as a hyphen. So `1.2` is
   `1-2`, but `12` and `1--2` are two other pilots.
 - A pilot's name is spelled as in their earliest job. Of jobs that tie, the lowest offset wins.
@@ -42,8 +43,8 @@ These are the ones that neither SPEC.md nor README.md gives.
 - Records may come in any order, and may overlap or repeat. A shared minute counts once, for the job
   that began first, or in a tie for the earlier line. A record that adds no minute to a window isn't
   shown under it.
-- Times have to be whole minutes, in the years 1 to 9998, so any seconds have to be zero, and not 60.
-  A blank journey home is refused, and isn't 0.
+- Times have to be whole minutes, in the years 1 to 9998, so any seconds have to be zero, and not
+  60. A blank journey home is refused, and isn't 0.
 - Each of the four columns has to be in the header just once, in any case. Others may share a name.
   If semicolons hide one of the four, quoted or not, the refusal says that cells need commas. If
   tabs do, it says that the column is missing.
@@ -77,7 +78,7 @@ These are the ones that neither SPEC.md nor README.md gives.
 
 ### With `--from`
 - A calendar day that ends after TIME is judged even if all of its jobs ended before TIME.
-- A last breach that ended before TIME is only repeated if it ended under `--min-rest` minutes before.
+- A breach that's over by TIME is only shown if it ended under `--min-rest` minutes before it.
 - TIME's offset only says which minute it is. Nothing is judged or printed on its clock.
 
 ### For a new job

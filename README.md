@@ -56,8 +56,8 @@ ignored. One bad record stops the run, with no verdict on anyone.
 | `--all` | | Also lists the rosters that fail both checks or pass both |
 | `--from TIME` | | Leaves out the breaches and days that are over by then |
 
-**There's no weekly rule.** Only 24 hours at a time are judged, so seven days of 14 hours' work
-pass.
+**There's no weekly rule.** Only 24 hours at a time are judged, so working from 06:00 to 20:00 on
+seven days in a row passes.
 
 The exit code is 0 if every roster passes the rolling check, and 1 if any fails it. It's 2 for bad
 input, which includes a header with no records, or for a missing main.foreign. Any other code means
